@@ -1,0 +1,2 @@
+# qsheet
+A sheet of power series with whole-number coefficients, for experiments with modular forms.

@@ -1,0 +1,52 @@
+// The series that a sheet starts from. Each is known as far as it's asked for.
+import big { Integer }
+
+// The sum of weight(d) * d^exponent over the divisors d of n that are less than `below`.
+pub spec fn divisor_total(exponent: Int, weights: [Integer], n: Int, below: Int) -> Int {
+  d = below - 1
+  if d < 1 or weights.size == 0 { return 0 }
+  term = weights[d % weights.size].value() * big.power(d, exponent)
+  divisor_total(exponent, weights, n, d) + if d <= n and n % d == 0 { term } else { 0 }
+}
+
+// The series whose coefficient of q^n is the sum of weight(d) * d^exponent over the divisors d of
+// n. The weights repeat, so weight(d) is weights[d mod weights.size]. The constant term is 0.
+pub fn divisor_sums(exponent: Size, weights: [Integer], rows: Size) -> List<Integer> {
+  require weights.size > 0
+
+  claim result.size == rows
+  claim every n in 0..rows {
+    result[n].value() == divisor_total(exponent, weights, n, rows)
+  }
+
+  var sums = List.filled(rows, Integer.from_int(0))
+  for d in 1..rows {
+    invariant sums.size == rows
+    invariant every n in 0..rows { sums[n].value() == divisor_total(exponent, weights, n, d) }
+
+    add_at_multiples(edit sums, d, weights[d % weights.size].mul(Integer.from_int(d).pow(exponent)))
+  }
+
+  sums
+}
+
+fn add_at_multiples(edit sums: List<Integer>, d: Size, term: Integer) {
+  require d >= 1
+
+  claim sums.size == (old sums).size
+  claim every n in 0..sums.size {
+    sums[n].value() == (old sums)[n].value() + if d <= n and n % d == 0 { term.value() } else { 0 }
+  }
+
+  var multiple = d
+  while multiple < sums.size {
+    invariant sums.size == (old sums).size and multiple >= d and multiple % d == 0
+    invariant every n in 0..sums.size {
+      sums[n].value()
+        == (old sums)[n].value() + if d <= n < multiple and n % d == 0 { term.value() } else { 0 }
+    }
+
+    sums[multiple] = sums[multiple].add(term)
+    multiple += d
+  }
+}
