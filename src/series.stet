@@ -1,0 +1,123 @@
+// Arithmetic on power series.
+//
+// A series is the list of its known coefficients, from q^0 up. What lies past the end of the list
+// is unknown, and not 0, so each operation returns only the coefficients that can't depend on it.
+import big { Integer }
+
+// The coefficient of q^n in the polynomial that the known terms make.
+pub spec fn term(series: [Integer], n: Int) -> Int {
+  if 0 <= n < series.size { series[n].value() } else { 0 }
+}
+
+// The sum of a(i) * b(n - i), for i from 0 up to but not including `count`.
+pub spec fn convolution(a: [Integer], b: [Integer], n: Int, count: Int) -> Int {
+  if count <= 0 { return 0 }
+  convolution(a, b, n, count - 1) + term(a, count - 1) * term(b, n - (count - 1))
+}
+
+// The coefficient of q^n in the product of two polynomials.
+pub spec fn product_term(a: [Integer], b: [Integer], n: Int) -> Int { convolution(a, b, n, n + 1) }
+
+// value * q^exponent, which is known as far as it's asked for.
+pub fn monomial(value: Integer, exponent: Size, rows: Size) -> List<Integer> {
+  claim result.size == rows
+  claim every n in 0..rows {
+    result[n].value() == if n == exponent { value.value() } else { 0 }
+  }
+
+  var terms = List.filled(rows, Integer.from_int(0))
+  if exponent < rows { terms[exponent] = value }
+  terms
+}
+
+pub fn add(a: [Integer], b: [Integer]) -> List<Integer> {
+  claim result.size == min(a.size, b.size)
+  claim every n in 0..result.size { result[n].value() == a[n].value() + b[n].value() }
+
+  List.filled_by(min(a.size, b.size), n => a[n].add(b[n]))
+}
+
+pub fn negate(series: [Integer]) -> List<Integer> {
+  claim result.size == series.size
+  claim every n in 0..result.size { result[n].value() == -series[n].value() }
+
+  series.map(value => value.neg())
+}
+
+// How many coefficients at the start are known to be 0.
+pub fn leading_zeros(series: [Integer]) -> Size {
+  claim result <= series.size
+  claim every n in 0..result { series[n].value() == 0 }
+  claim result == series.size or series[result].value() != 0
+
+  series.find_where(value => not value.is_zero()) else series.size
+}
+
+// How many coefficients of a product are known. The first unknown term of one factor first counts
+// where it meets the other's first term that may not be 0.
+pub fn known_in_product(a: [Integer], b: [Integer]) -> Int {
+  min(a.size + leading_zeros(b), b.size + leading_zeros(a))
+}
+
+// However the two factors go on, the product's known coefficients stay as they are.
+pub proof fn product_ignores_unknown_terms(
+  a: [Integer],
+  b: [Integer],
+  longer_a: [Integer],
+  longer_b: [Integer],
+  n: Int,
+) {
+  require a.is_prefix_of(longer_a), b.is_prefix_of(longer_b), 0 <= n < known_in_product(a, b)
+
+  claim product_term(longer_a, longer_b, n) == product_term(a, b, n)
+
+  prove every count in 0..=n + 1 {
+    convolution(longer_a, longer_b, n, count) == convolution(a, b, n, count)
+  }
+}
+
+// The known coefficients of the product, up to `rows` of them.
+pub fn multiply(a: [Integer], b: [Integer], rows: Size) -> List<Integer> {
+  claim result.size == min(known_in_product(a, b), rows)
+  claim every n in 0..result.size { result[n].value() == product_term(a, b, n) }
+
+  // With these, multiplying by a number or a short polynomial takes linear time.
+  (a_end, b_end) = (end_of_nonzero(a), end_of_nonzero(b))
+  List.filled_by(min(known_in_product(a, b), rows), n => product_coefficient(a, a_end, b, b_end, n))
+}
+
+// Every known coefficient from this position on is 0.
+fn end_of_nonzero(series: [Integer]) -> Size {
+  claim is_zero_from(series, result)
+
+  if series.find_last_where(value => not value.is_zero()) is some(last) { last + 1 } else { 0 }
+}
+
+spec fn is_zero_from(series: [Integer], end: Int) -> Bool {
+  0 <= end <= series.size and every n in end..series.size { series[n].value() == 0 }
+}
+
+fn product_coefficient(a: [Integer], a_end: Size, b: [Integer], b_end: Size, n: Size) -> Integer {
+  proved require is_zero_from(a, a_end), is_zero_from(b, b_end)
+
+  claim result.value() == product_term(a, b, n)
+
+  end = min(a_end, n + 1)
+  start = min(max(n + 1 - b_end, 0), end)
+  proof skips_zeros(a, b, n, 0, start)
+  var total = Integer.from_int(0)
+  for i in start..end {
+    invariant total.value() == convolution(a, b, n, i)
+
+    if not a[i].is_zero() and not b[n - i].is_zero() { total = total.add(a[i].mul(b[n - i])) }
+  }
+
+  proof skips_zeros(a, b, n, end, n + 1)
+  total
+}
+
+proof fn skips_zeros(a: [Integer], b: [Integer], n: Int, from: Int, to: Int) {
+  require 0 <= from <= to, every i in from..to { term(a, i) == 0 or term(b, n - i) == 0 }
+
+  claim convolution(a, b, n, to) == convolution(a, b, n, from)
+}
