@@ -121,3 +121,81 @@ proof fn skips_zeros(a: [Integer], b: [Integer], n: Int, from: Int, to: Int) {
 
   claim convolution(a, b, n, to) == convolution(a, b, n, from)
 }
+
+// Why a quotient isn't a power series with whole coefficients, or can't be known to be one.
+pub type NoQuotient =
+  | zero_divisor
+  | negative_power
+  | too_few_terms
+  | not_whole(position: Size, numerator: Integer, denominator: Integer)
+
+pub NoQuotient is Shown {
+  fn text(self) -> Text {
+    match self {
+      :zero_divisor => "the divisor has no known term other than 0"
+      :negative_power => "a quotient has a negative power of q"
+      :too_few_terms => "too few terms are known to rule out a negative power of q"
+      :not_whole(position, numerator, denominator) =>
+        "a quotient has {numerator}/{denominator} at q^{position}, which isn't whole"
+    }
+  }
+}
+
+// The known coefficients of a / b. If b starts at q^k, the quotient is known for k terms fewer.
+pub fn divide(a: [Integer], b: [Integer]) -> List<Integer> {
+  claim fails NoQuotient.zero_divisor == (leading_zeros(b) == b.size)
+  claim if succeeds {
+    result.size + leading_zeros(b) == min(a.size, b.size + leading_zeros(a) - leading_zeros(b))
+  }
+
+  // Multiplying back gives the dividend.
+  claim if succeeds {
+    every n in 0..result.size + leading_zeros(b) { product_term(result, b, n) == a[n].value() }
+  }
+
+  (shift, a_zeros) = (leading_zeros(b), leading_zeros(a))
+  if shift == b.size { fail NoQuotient.zero_divisor }
+  if a_zeros < shift {
+    fail if a_zeros < a.size { NoQuotient.negative_power } else { NoQuotient.too_few_terms }
+  }
+
+  b_end = end_of_nonzero(b)
+  var quotient = List<Integer>()
+  prove every n in 0..shift { product_term(quotient, b, n) == 0 } by {
+    skips_zeros(quotient, b, n, 0, n + 1)
+  }
+
+  for n in shift..min(a.size, b.size + a_zeros - shift) {
+    invariant quotient.size == n - shift
+    invariant every done in 0..n { product_term(quotient, b, done) == a[done].value() }
+
+    rest = a[n].sub(product_coefficient(quotient, quotient.size, b, b_end, n))
+    step = rest.div_rem_floor(b[shift]) else panic("the divisor's first term isn't 0")
+    if not step.remainder.is_zero() { fail NoQuotient.not_whole(quotient.size, rest, b[shift]) }
+
+    prove every k in 0..n + 1 {
+      product_term(quotient + [step.quotient], b, k)
+        == product_term(quotient, b, k) + step.quotient.value() * term(b, k - quotient.size)
+    } by {
+      one_more_term(quotient, step.quotient, b, k, k + 1)
+    }
+
+    quotient.push(step.quotient)
+  }
+
+  quotient
+}
+
+proof fn one_more_term(a: [Integer], next: Integer, b: [Integer], n: Int, count: Int) {
+  claim convolution(a + [next], b, n, count)
+    == convolution(a, b, n, count)
+      + if count > a.size { next.value() * term(b, n - a.size) } else { 0 }
+}
+
+// The known coefficients of base^exponent, up to `rows` of them. Anything to the power 0 is 1.
+pub fn power(base: [Integer], exponent: Size, rows: Size) -> List<Integer> {
+  if exponent == 0 { return monomial(Integer.from_int(1), 0, rows) }
+  half = power(base, exponent / 2, rows)
+  square = multiply(half, half, rows)
+  if exponent % 2 == 0 { square } else { multiply(square, base, rows) }
+}

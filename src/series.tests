@@ -29,3 +29,37 @@ test "a product's first blank really does depend on an unknown term" (a: List<i8
 
   expect outcomes.any(outcome => outcome != outcomes[0])
 }
+
+test "dividing by 1 - q adds up the terms so far" {
+  expect divide(integers([1, 2, 3, 4]), integers([1, -1, 0])) == integers([1, 3, 6])
+  expect divide(integers([-6, 4]), integers([-2, 0])) == integers([3, -2])
+}
+
+test "dividing by q costs a term" {
+  expect divide(integers([0, 5, 6]), integers([0, 1, 0])) == integers([5, 6])
+  expect divide(integers([0]), integers([0, 1])) == []
+}
+
+test "a quotient that isn't a whole power series is refused" {
+  expect divide(integers([1, 2]), integers([0, 0])) fails :zero_divisor
+  expect divide(integers([1, 2]), []) fails :zero_divisor
+  expect divide(integers([1, 2]), integers([0, 1])) fails :negative_power
+  expect divide(integers([0]), integers([0, 0, 1])) fails :too_few_terms
+  expect divide(integers([2, 4, 5, 7]), integers([2, 0, 0, 0])) fails :not_whole(2, _, _)
+}
+
+test "a product can be divided by either factor" (a: List<i8>, b: List<i8>) {
+  (left, right) = (integers(a.map(x => Int(x))), integers(b.map(x => Int(x))))
+  if b.all(x => x == 0) { return }
+  quotient = divide(multiply(left, right, a.size + b.size), right)
+  expect quotient == left[..quotient.size]
+}
+
+type SmallExponent = Int where 0 <= it <= 9
+
+test "a power is a repeated product" (terms: List<i8>, exponent: SmallExponent) {
+  base = integers(terms.map(x => Int(x)))
+  var product = monomial(Integer.from_int(1), 0, 12)
+  for _ in 0..exponent { product = multiply(product, base, 12) }
+  expect power(base, exponent, 12) == product
+}
