@@ -199,3 +199,51 @@ pub fn power(base: [Integer], exponent: Size, rows: Size) -> List<Integer> {
   square = multiply(half, half, rows)
   if exponent % 2 == 0 { square } else { multiply(square, base, rows) }
 }
+
+pub type Step = Size where it >= 1
+
+// The positions first, first + step, first + 2 * step and so on.
+pub data Progression { first: Size, step: Step }
+
+// f(q^step), up to `rows` coefficients.
+pub fn stretch(series: [Integer], step: Step, rows: Size) -> List<Integer> {
+  claim result.size == min(series.size * step, rows)
+  claim every n in 0..result.size {
+    result[n].value() == if n % step == 0 { series[n / step].value() } else { 0 }
+  }
+
+  known = Size(min(i128(series.size) * step, rows))
+  List.filled_by(known, n => if n % step == 0 { series[n / step] } else { Integer.from_int(0) })
+}
+
+// The series made of the coefficients at these positions, for as long as they're known.
+pub fn extract(series: [Integer], positions: Progression) -> List<Integer> {
+  claim positions.first + result.size * positions.step >= series.size
+  claim every n in 0..result.size {
+    at = positions.first + n * positions.step
+    at < series.size and result[n] == series[at]
+  }
+
+  var picked = List<Integer>(), position: Int = positions.first
+  while position < series.size {
+    invariant position == positions.first + picked.size * positions.step
+    invariant every n in 0..picked.size {
+      at = positions.first + n * positions.step
+      at < series.size and picked[n] == series[at]
+    }
+
+    picked.push(series[position])
+    position += positions.step
+  }
+
+  picked
+}
+
+// q * d/dq. The constant term is 0 even if the series' own isn't known.
+pub fn derivative(series: [Integer]) -> List<Integer> {
+  claim result.size == max(series.size, 1)
+  claim every n in 0..result.size { result[n].value() == n * term(series, n) }
+
+  if series.is_empty() { return [Integer.from_int(0)] }
+  List.filled_by(series.size, n => series[n].mul_int(n))
+}

@@ -63,3 +63,19 @@ test "a power is a repeated product" (terms: List<i8>, exponent: SmallExponent) 
   for _ in 0..exponent { product = multiply(product, base, 12) }
   expect power(base, exponent, 12) == product
 }
+
+test "putting q^3 for q spreads the known terms out" {
+  expect stretch(integers([1, 2]), 3, 9) == integers([1, 0, 0, 2, 0, 0])
+  expect stretch(integers([1, 2]), 3, 4) == integers([1, 0, 0, 2])
+  expect stretch(integers(List.filled(200, 7)), 1 << 56, 2) == integers([7, 0])
+}
+
+test "every other term is known half as far" {
+  terms = integers([10, 11, 12, 13, 14])
+  expect extract(terms, Progression { first: 0, step: 2 }) == integers([10, 12, 14])
+  expect extract(terms, Progression { first: 1, step: 2 }) == integers([11, 13])
+  expect extract(terms, Progression { first: 5, step: 1 }) == []
+}
+
+expect derivative(integers([7, 7, -7])) == integers([0, 7, -14])
+expect derivative([]) == integers([0])

@@ -1,5 +1,6 @@
 // The series that a sheet starts from. Each is known as far as it's asked for.
 import big { Integer }
+import ./series { Progression }
 
 // The sum of weight(d) * d^exponent over the divisors d of n that are less than `below`.
 pub spec fn divisor_total(exponent: Int, weights: [Integer], n: Int, below: Int) -> Int {
@@ -49,4 +50,30 @@ fn add_at_multiples(edit sums: List<Integer>, d: Size, term: Integer) {
     sums[multiple] = sums[multiple].add(term)
     multiple += d
   }
+}
+
+pub type Sign = plus | minus
+
+// The product of 1 + q^k, or of 1 - q^k, over every k in `exponents`. A factor whose k is beyond
+// the last row can't change a coefficient that's returned.
+pub fn infinite_product(sign: Sign, exponents: Progression, rows: Size) -> List<Integer> {
+  require exponents.first >= 1
+
+  claim result.size == rows
+
+  var terms = series.monomial(Integer.from_int(1), 0, rows), k: Int = exponents.first
+  while k < rows {
+    // Going down, terms[n - k] doesn't yet include this factor.
+    for n in reverse k..rows {
+      if terms[n - k].is_zero() { continue }
+      terms[n] = match sign {
+        :plus => terms[n].add(terms[n - k])
+        :minus => terms[n].sub(terms[n - k])
+      }
+    }
+
+    k += exponents.step
+  }
+
+  terms
 }
