@@ -1,0 +1,151 @@
+// The two identities that a sheet can check. Each looks at known coefficients only.
+import big { Integer }
+
+pub type Verdict =
+  | unchecked  // no position that the claim is about is known
+  | holds(through: Size)
+  | refuted(position: Size, counterexample: Counterexample)
+
+pub type Counterexample =
+  | unequal(left: Integer, right: Integer)
+  | incongruent(left: Integer, right: Integer, modulus: Modulus)
+  // a(m * n) is `actual`, and a(m) and a(n) are the factors.
+  | wrong_product(m: Size, n: Size, actual: Integer, factors: (Integer, Integer))
+
+pub type Modulus = Integer where it.sign() > 0
+
+// With no modulus, they have to be equal.
+pub spec fn agree(left: Integer, right: Integer, modulus: Modulus?) -> Bool {
+  m = modulus else return left.value() == right.value()
+  big.is_congruent(left.value(), right.value(), m.value())
+}
+
+// Compares two series from q^0, for as long as both are known.
+pub fn compare(a: [Integer], b: [Integer], modulus: Modulus?) -> Verdict {
+  claim match result {
+    :unchecked => a.size == 0 or b.size == 0
+    :holds(through) => through + 1 == min(a.size, b.size)
+      and every n in 0..=through { agree(a[n], b[n], modulus) }
+    :refuted(at, _) => at < min(a.size, b.size)
+      and not agree(a[at], b[at], modulus)
+      and every n in 0..at { agree(a[n], b[n], modulus) }
+  }
+
+  known = min(a.size, b.size)
+  if known == 0 { return :unchecked }
+  for n in 0..known {
+    invariant every earlier in 0..n { agree(a[earlier], b[earlier], modulus) }
+
+    difference = a[n].sub(b[n])
+    if modulus is some(m) {
+      if not residue(difference, m).is_zero() { return :refuted(n, :incongruent(a[n], b[n], m)) }
+    } else if not difference.is_zero() {
+      return :refuted(n, :unequal(a[n], b[n]))
+    }
+  }
+
+  :holds(known - 1)
+}
+
+// The least residue that isn't negative.
+fn residue(value: Integer, modulus: Modulus) -> Integer {
+  claim 0 <= result.value() < modulus.value()
+  claim (result.value() == 0) == (value.value() % modulus.value() == 0)
+
+  division = value.div_rem_floor(modulus) else panic("a modulus isn't 0")
+  division.remainder
+}
+
+pub spec fn are_coprime(m: Int, n: Int) -> Bool {
+  every d in 2..=m { m % d != 0 or n % d != 0 }
+}
+
+// Whether a(m * n) = a(m) * a(n) for all coprime m and n whose product is below `end`.
+pub spec fn is_multiplicative_below(a: [Integer], end: Int) -> Bool {
+  end <= a.size and every m in 1..end {
+    every n in m..end {
+      if m * n < end and are_coprime(m, n) { a[m * n].value() == a[m].value() * a[n].value() }
+    }
+  }
+}
+
+// Checks that a(m * n) = a(m) * a(n) for coprime m and n, in order of m * n from 1.
+pub fn multiplicative(a: [Integer]) -> Verdict {
+  claim match result {
+    :unchecked => a.size < 2
+    :holds(through) => through + 1 == a.size and is_multiplicative_below(a, a.size)
+    :refuted(at, counterexample) => is_multiplicative_below(a, at)
+      and counterexample is :wrong_product(m, n, _, _)
+      and 1 <= m <= n <= at < a.size
+      and m * n == at
+      and are_coprime(m, n)
+      and a[at].value() != a[m].value() * a[n].value()
+  }
+
+  if a.size < 2 { return :unchecked }
+  for position in 1..a.size {
+    invariant is_multiplicative_below(a, position)
+
+    if wrong_split(a, position) is some((m, n)) {
+      return :refuted(position, :wrong_product(m, n, a[position], (a[m], a[n])))
+    }
+  }
+
+  :holds(a.size - 1)
+}
+
+// Finds coprime m <= n whose product is `position`, and whose coefficients multiply wrongly.
+fn wrong_split(a: [Integer], position: Size) -> (Size, Size)? {
+  require 1 <= position < a.size
+
+  claim if result is some((m, n)) {
+    1 <= m <= n <= position
+      and m * n == position
+      and are_coprime(m, n)
+      and a[position].value() != a[m].value() * a[n].value()
+  } else {
+    splits_are_right(a, position, position + 1)
+  }
+
+  var m: Size = 1
+  while m * m <= position {
+    invariant m >= 1 and splits_are_right(a, position, m)
+
+    n = position / m
+    if position % m == 0 and is_coprime(m, n) and not a[position].sub(a[m].mul(a[n])).is_zero() {
+      return (m, n)
+    }
+
+    m += 1
+  }
+
+  none
+}
+
+spec fn splits_are_right(a: [Integer], position: Int, below: Int) -> Bool {
+  position < a.size and every m in 1..below {
+    every n in m..=position {
+      if m * n == position and are_coprime(m, n) {
+        a[position].value() == a[m].value() * a[n].value()
+      }
+    }
+  }
+}
+
+fn is_coprime(m: Size, n: Size) -> Bool {
+  require m >= 1
+
+  claim result == are_coprime(m, n)
+
+  m.gcd(n) == 1
+}
+
+// Spells out the counterexample, with every digit.
+pub fn Counterexample.describe(self) -> Text {
+  match self {
+    :unequal(left, right) => "{left} is not {right}"
+    :incongruent(left, right, modulus) => "{left} and {right} leave {residue(left, modulus)} and {residue(right, modulus)} mod {modulus}"
+    :wrong_product(m, n, actual, (a_m, a_n)) =>
+      "a({m * n}) = {actual}, but a({m}) * a({n}) = {a_m} * {a_n} = {a_m.mul(a_n)}"
+  }
+}
