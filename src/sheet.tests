@@ -1,0 +1,49 @@
+fn complaint(text: Str) -> Text {
+  _ = Sheet.parse(text) catch mistake { return mistake.message }
+  "accepted"
+}
+
+test "a sheet reads back from its text" {
+  sheet = Sheet.example()
+  expect Sheet.parse(sheet.text()) == sheet
+  expect Sheet.parse("").text() == "rows 100\n"
+  expect Sheet.parse("rows 7\r\n\r\ncolumn f=1+q\r\nclaim f=f  mod +05\r\n").text()
+    == "rows 7\ncolumn f = 1+q\nclaim f = f mod 5\n"
+}
+
+test "whatever space is typed in a column, it's saved on one line" {
+  space = Char(u8(each(0..=32)))
+  column = Column.parse("{space}f{space}= 1{space}+ q{space}") catch _ { return }
+  sheet = Sheet.of(3, [column], [])
+  expect sheet.text() == "rows 3\ncolumn f = 1 + q\n" and Sheet.parse(sheet.text()) == sheet
+}
+
+test "a column may use one to its right" {
+  expect Sheet.parse("column a = b + c\ncolumn b = c\ncolumn c = q").order == [2, 1, 0]
+}
+
+test "a sheet that makes no sense is refused" {
+  expect complaint("column a = 1\ncolumn a = 2") == "two columns are named a"
+  expect complaint("column a = b") == "a needs a column named b"
+  expect complaint("claim a is multiplicative") == `"a is multiplicative" needs a column named a`
+  expect complaint("column a = a") == "a circular definition leaves a undefined"
+  expect complaint("column a = b\ncolumn b = q*a\ncolumn c = 1")
+    == "a circular definition leaves a, b undefined"
+}
+
+test "a bad line is named" {
+  expect complaint("\ncolumn a = (1") == "line 2: expected ) at the end"
+  expect complaint("column a") == "line 1: write NAME = FORMULA"
+  expect complaint("column {each("q", "n", "2a", "a b", "")} = 1").starts_with("line 1: a name is")
+  expect complaint("claim a = b mod {each("0", "-5", "x")}").starts_with("line 1: a modulus is")
+  expect complaint("claim a = b + c").starts_with("line 1: write f = g")
+  expect complaint("rows {each("0", "-1", "many")}").starts_with("line 1: the number of rows")
+  expect complaint("milk and eggs").starts_with("line 1: expected rows, column or claim")
+}
+
+test "a column that's in use can't be removed or renamed" {
+  sheet = Sheet.parse("column a = q\ncolumn b = a\nclaim b is multiplicative")
+  expect sheet.after(:remove_column(0)) fails Mistake { message: "b needs a column named a" }
+  expect sheet.after(:replace_column(1, Column.parse("c = a"))) fails Mistake { .. }
+  expect sheet.after(:remove_claim(0)).after(:remove_column(1)).text() == "rows 100\ncolumn a = q\n"
+}
