@@ -149,3 +149,11 @@ pub fn Counterexample.describe(self) -> Text {
       "a({m * n}) = {actual}, but a({m}) * a({n}) = {a_m} * {a_n} = {a_m.mul(a_n)}"
   }
 }
+
+pub fn Verdict.describe(self) -> Text {
+  match self {
+    :unchecked => "not checked: too few terms are known"
+    :holds(through) => "holds through q^{through}, not checked further"
+    :refuted(position, counterexample) => "fails first at q^{position}: {counterexample.describe()}"
+  }
+}

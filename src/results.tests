@@ -1,0 +1,87 @@
+import ./formula
+
+fn results(lines: [Text]) -> Results { Results.of(Sheet.parse(lines.join("\n"))) }
+
+fn verdicts(found: Results) -> List<Text> { found.verdicts.map(outcome => outcome.describe()) }
+
+test "the example's theorems survive, and its guess doesn't" {
+  expect verdicts(Results.of(Sheet.example())) == [
+    "holds through q^99, not checked further",
+    "holds through q^99, not checked further",
+    "holds through q^99, not checked further",
+    "fails first at q^4: 576 is not -1472",
+  ]
+}
+
+test "Ramanujan's congruence is checked only as far as the partitions are known" {
+  found = results([
+    "column p5 = P[5n+4]",
+    "column P = 1/prod(1 - q^n)",
+    "column zero = 0",
+    "claim p5 = zero mod 5",
+    "claim p5 = zero mod 25",
+  ])
+  expect found.columns[0].summary() == "known through q^19"
+  expect found.columns[0].digits(19) == "169229875" and found.columns[0].digits(20) is none
+  expect verdicts(found) == [
+    "holds through q^19, not checked further",
+    "fails first at q^0: 5 and 0 leave 5 and 0 mod 25",
+  ]
+}
+
+test "an undefined column says why, and leaves the columns that use it undefined" {
+  found = results([
+    "column half = sigma(1)/2",
+    "column pole = 1/q",
+    "column one = q*pole",
+    "column empty = []",
+    "claim one = one",
+  ])
+  expect found.columns.map(column => column.summary()) == [
+    "undefined: a quotient has 1/2 at q^1, which isn't whole",
+    "undefined: a quotient has a negative power of q",
+    "undefined: it uses pole, which is undefined",
+    "no terms are known",
+  ]
+  expect verdicts(found) == ["not checked: too few terms are known"]
+}
+
+type Name = a | b | c
+type Shape = guess(i8) | square(Name) | sum(Name, Name) | half(Name)
+type Edit = define(Name, Shape) | remove(Name) | compare(Name, Name) | rows(Bool)
+
+fn change_for(current: Sheet, step: Edit) -> sheet.Change? {
+  match step {
+    :define(name, shape) => {
+      source = match shape {
+        :guess(term) => "[2, {term}, 4, 6]"
+        :square(base) => "{base.name}^2"
+        :sum(left, right) => "{left.name} + {right.name}"
+        :half(whole) => "{whole.name}/2"
+      }
+
+      column = Column.parse("{name.name} = {source}")
+      at = current.columns.find_where(existing => existing.name == name.name)
+      if at is some(index) { :replace_column(index, column) } else { :insert_column(0, column) }
+    }
+    :remove(name) =>
+      :remove_column(try current.columns.find_where(column => column.name == name.name))
+    :compare(left, right) => :add_claim(:agree(left.name, right.name, none))
+    :rows(is_few) => :set_rows(if is_few { 3 } else { 5 })
+  }
+}
+
+test "reusing earlier results gives what starting afresh does" (steps: List<(Edit, Bool)>) {
+  var current = Sheet.parse("rows 5\ncolumn a = [2, 4]\ncolumn b = a^2\ncolumn c = b/2")
+  var latest = Results.of(current)
+  for (step, is_skipped) in steps {
+    change = change_for(current, step) else continue
+    current = current.after(change) catch formula.Mistake(_) { continue }
+    expect Sheet.parse(current.text()) == current
+
+    // Several edits may be made before the sheet is worked out again.
+    if is_skipped { continue }
+    latest = Results.of(current, latest)
+    expect latest == Results.of(current)
+  }
+}
