@@ -6,6 +6,9 @@ import io
 import screen_io { ScreenIo }
 import terminal
 import extra/term_ui as ui
+import ./app { App }
+import ./results { Results }
+import ./sheet { Sheet }
 import ./view
 
 // A sheet of power series with whole-number coefficients.
@@ -15,9 +18,11 @@ data Options is cli.Cli {}
 const time_to_stop = 5s
 
 // Takes over the terminal, runs the view until it ends, and then puts the terminal back.
-fn run_on_screen(edit row: Size) -> ui.Ending {
+fn run_on_screen(edit state: App) -> ui.Ending {
   (ending, received) = terminal.full_screen(time_to_stop, screen => with ScreenIo = screen.io() {
-    ui.run(edit row, (edit draft, edit provider) => with ui.View = edit provider {
+    ui.run(edit state, (edit draft, edit provider) => with ui.View = edit provider {
+      if draft.current_results() is none { draft.latest = Frozen.of(Results.of(draft.sheet.value)) }
+
       view.show(edit draft)
     })
   })
@@ -29,8 +34,8 @@ fn run_on_screen(edit row: Size) -> ui.Ending {
 
 fn main() -> u8 {
   _ = cli.read<Options>("qsheet") catch e { return cli.report(e) }
-  var row: Size = 0
-  ending = run_on_screen(edit row) catch e {
+  var state = App.new(Sheet.example())
+  ending = run_on_screen(edit state) catch e {
     return io.report(1, "qsheet: can't use the terminal: {e}")
   }
 

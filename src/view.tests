@@ -1,5 +1,63 @@
-test "the table has a row for each power" {
-  var row: Size = 0, session = ui.Session.new((40, 10))
-  frame = session.render((edit provider) => with ui.View = edit provider { show(edit row) })
-  expect frame.text().lines()[4].words().list()[..2] == ["3", "28"]
+// A Session runs the view with no terminal.
+import ./results { Results }
+import ./sheet { Sheet }
+
+const down = "\x1b[B"
+const right = "\x1b[C"
+const end = "\x1b[F"
+
+type Screen { state: App, session: ui.Session }
+
+fn open(take start: Sheet, size: (Int, Int) = (80, 24)) -> Screen {
+  Screen { state: App.new(start), session: ui.Session.new(size) }
+}
+
+// Types the keys, and returns the frame after them. The sheet is worked out at once.
+fn Screen.frame_after(edit self, keys: Str) -> tui.Frame {
+  @session.send_keys(keys)
+  @session.render((edit provider) => with ui.View = edit provider {
+    if @state.current_results() is none {
+      @state.latest = Frozen.of(Results.of(@state.sheet.value))
+    }
+
+    show(edit @state)
+  })
+}
+
+// Returns the screen's lines, with single spaces between their words.
+fn Screen.press(edit self, keys: Str) -> List<Text> {
+  frame = @frame_after(keys)
+  frame.text().lines().map(line => line.words().list().join(" "))
+}
+
+test "each row is a power, and unknown coefficients are blank" {
+  var screen = open(Sheet.parse("rows 4\ncolumn s = sigma(1)\ncolumn g = [7, -8]"))
+  expect screen.press("")[..5] == ["n s g", "0 │ 0 7", "1 │ 1 -8", "2 │ 3", "3 │ 4"]
+  lines = screen.press(right + end)
+  expect lines.has("g = [7, -8]") and lines.has("known through q^1 q^3: blank")
+}
+
+test "the table scrolls to the cursor, and marks the columns that are out of sight" {
+  var screen = open(Sheet.example(), (40, 16))
+  expect screen.press(end)[0] == "n E4 E6 ›"
+  expect screen.press(right.repeat(9))[0] == "n ‹ guess s11"
+  expect ui.highlighted_text(screen.frame_after("")).trim() == "8953433085010371085284"
+}
+
+test "a number that doesn't fit is never shown as a shorter one" {
+  var screen = open(Sheet.parse("rows 2\ncolumn a = 10^40 + 123"))
+  lines = screen.press("")
+  expect lines[1] == "0 │ 1000000000000…000000000123"
+  expect lines.has("known through q^1 q^0: 10000000000000000000000000000000000000123")
+}
+
+test "an undefined column says why" {
+  var screen = open(Sheet.parse("column a = 1/q"))
+  expect screen.press(down).has("undefined: a quotient has a negative power of q")
+}
+
+test "any size of terminal can be drawn on" {
+  var screen = open(Sheet.example(), (each(1, 8, 12, 200), each(1, 4, 200)))
+  _ = screen.press(end + right)
+  expect (screen.state.row, screen.state.column) == (99, 1)
 }
