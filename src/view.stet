@@ -9,12 +9,42 @@ const muted = Style { dim: true }
 
 // This runs again after every key or timer, so change the state only inside a handler.
 pub fn show(edit state: App) {
+  ui.intercept_keys(_ => {
+    state.notice = none
+    false
+  })
+
   ui.canvas((edit frame) => grid.draw(edit frame, state))
   ui.separator()
   selection(state)
-  ui.label("arrows move  q quit", style: muted)
+  ui.separator()
+  if state.mode is :asking(_) { return prompt(edit state) }
+  footer(state, "a add  e edit  d delete  r rows  g go to  u undo  q quit")
   table_keys(edit state)
-  if ui.is_pressed(:char('q')) { ui.quit() }
+  sheet_keys(edit state)
+}
+
+fn prompt(edit state: App) {
+  :asking(asked) = edit state.mode else return
+  question = asked.question
+  var is_submitted = false
+  ui.row(gap: 1, () => {
+    ui.label("{question.title}", style: Style { bold: true })
+    is_submitted = ui.text_input("prompt", edit asked.typed)
+  })
+
+  if is_submitted { state.submit() }
+  if ui.is_pressed(:escape) { state.mode = :browsing }
+  footer(state, question.hint)
+}
+
+fn footer(state: App, hint: Str) {
+  match state.notice {
+    some(:news(message)) => ui.text(message, style: Style { color: :green })
+    some(:refusal(reason)) =>
+      ui.text("Not done: {reason}", style: Style { color: :red, bold: true })
+    none => ui.label(hint, style: muted)
+  }
 }
 
 // Two lines about the column and the cell under the cursor.
@@ -44,4 +74,14 @@ fn table_keys(edit state: App) {
   if ui.is_pressed(:page_down) { state.move_to(row + page_rows, column) }
   if ui.is_pressed(:home) { state.move_to(0, column) }
   if ui.is_pressed(:end) { state.move_to(state.sheet.rows - 1, column) }
+  if ui.is_pressed(:char('e')) or ui.is_pressed(:enter) { state.edit_column() }
+  if ui.is_pressed(:char('d')) { state.delete_column() }
+}
+
+fn sheet_keys(edit state: App) {
+  if ui.is_pressed(:char('a')) { state.ask(:new_column) }
+  if ui.is_pressed(:char('r')) { state.ask(:rows) }
+  if ui.is_pressed(:char('g')) { state.ask(:go_to) }
+  if ui.is_pressed(:char('u')) { state.undo() }
+  if ui.is_pressed(:char('q')) { ui.quit() }
 }

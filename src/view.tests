@@ -4,6 +4,9 @@ import ./sheet { Sheet }
 
 const down = "\x1b[B"
 const right = "\x1b[C"
+const left = "\x1b[D"
+const escape = "\x1b"
+const clear_line = "\x15"
 const end = "\x1b[F"
 
 type Screen { state: App, session: ui.Session }
@@ -60,4 +63,43 @@ test "any size of terminal can be drawn on" {
   var screen = open(Sheet.example(), (each(1, 8, 12, 200), each(1, 4, 200)))
   _ = screen.press(end + right)
   expect (screen.state.row, screen.state.column) == (99, 1)
+}
+
+test "a column is added after the cursor, and a q in its formula doesn't quit" {
+  var screen = open(Sheet.parse(""))
+  expect screen.press("ed").has("This sheet has no columns yet.")
+  lines = screen.press("af = 1/(1 - q)\rah = f^2\r{left}ag = 2*f\r")
+  expect lines[0] == "n f g h" and lines[3] == "2 │ 1 2 3" and lines.has("g = 2*f")
+  expect not screen.session.has_quit()
+}
+
+test "editing a column changes those that use it" {
+  var screen = open(Sheet.parse("column f = 1 + q\ncolumn g = f^2"))
+  expect screen.press("e + q\r")[2] == "1 │ 2 4"
+  expect screen.press("u")[2] == "1 │ 1 2"
+  expect screen.press("u").has("Not done: there's nothing to undo")
+}
+
+test "a line that's refused stays to be corrected, and Esc drops it" {
+  var screen = open(Sheet.parse("column f = q"))
+  lines = screen.press("ag = (f\r")
+  expect lines.has("New column g = (f") and lines.has("Not done: expected ) at the end")
+  expect screen.press(")\r")[0] == "n f g"
+  _ = screen.press("e{clear_line}g = 5{escape}")
+  expect screen.press("").has("g = (f)") and screen.state.mode is :browsing
+}
+
+test "a deleted column comes back with undo, and one that's in use stays" {
+  var screen = open(Sheet.parse("column f = q\ncolumn g = f"))
+  expect screen.press("d").has("Not done: g needs a column named f")
+  expect screen.press("{right}d")[0] == "n f" and screen.state.column == 0
+  expect screen.press("u")[0] == "n f g"
+}
+
+test "the number of rows can be changed, and the cursor stays in the table" {
+  var screen = open(Sheet.parse("column f = sigma(0)"))
+  expect screen.press("g120\r").has("Not done: the powers go from 0 to 99")
+  _ = screen.press(escape)
+  expect screen.press("r121\rg120\r").has("known through q^120 q^120: 16")
+  expect screen.press("r7\r").has("known through q^6 q^6: 4")
 }
