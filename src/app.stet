@@ -1,18 +1,21 @@
 // The state of the interface, and what the user can do to it. There are no ports here.
 import ./formula { Mistake }
 import ./results { Results }
-import ./sheet { Change, Column, Sheet }
+import ./sheet { Change, Claim, Column, Sheet }
 
 // What the line that's being typed is for.
 pub table Question | title: Str   | hint: Str {
   new_column       | "New column" | "E4 = 1 + 240*sigma(3)   D = q*prod(1 - q^n)^24   g = [0, 1, -24]"
   edit_column      | "Column"     | "Enter accepts, and Esc leaves it as it was"
+  new_claim        | "New claim"  | "f = g   f = g mod 691   f is multiplicative"
+  edit_claim       | "Claim"      | "f = g   f = g mod 691   f is multiplicative"
   rows             | "Rows"       | "How many powers of q to work out, from q^0"
   go_to            | "Go to q^"   | "The power to move to"
 }
 
 pub data Prompt { question: Question, typed: Text }
 pub type Mode = browsing | asking(Prompt)
+pub type Pane = grid | claims
 pub type Notice = news(Text) | refusal(Text)
 
 // The large values are Frozen because the state is copied for every key.
@@ -24,6 +27,8 @@ pub data App {
   latest: Frozen<Results>? = none,
   row: Size = 0,
   column: Size = 0,
+  claim_index: Size = 0,
+  pane: Pane = :grid,
   mode: Mode = :browsing,
   // It's shown until the next key.
   notice: Notice? = none,
@@ -49,6 +54,13 @@ pub fn App.move_to(edit self, row: Int, column: Int) {
   @column = nearest_index(column, @sheet.columns.size)
 }
 
+// This is none only if the sheet has no claims.
+pub fn App.selected_claim(self) -> read Claim? { @sheet.claims.get(@claim_index) }
+
+pub fn App.select_claim(edit self, index: Int) {
+  @claim_index = nearest_index(index, @sheet.claims.size)
+}
+
 fn nearest_index(wanted: Int, count: Size) -> Size { max(min(wanted, count - 1), 0) }
 
 pub fn App.ask(edit self, question: Question, typed: Str = "") {
@@ -68,8 +80,11 @@ fn App.answer(edit self, question: Question, typed: Str) {
       at = min(@column + 1, @sheet.columns.size)
       @apply(:insert_column(at, Column.parse(typed)))
       @move_to(@row, at)
+      @pane = :grid
     }
     :edit_column => @apply(:replace_column(@column, Column.parse(typed)))
+    :new_claim => @add_claim(Claim.parse(typed))
+    :edit_claim => @apply(:replace_claim(@claim_index, Claim.parse(typed)))
     :rows => @apply(:set_rows(sheet.parse_rows(typed)))
     :go_to => {
       if typed.trim().to_int() is not some(row) or not 0 <= row < @sheet.rows {
@@ -77,6 +92,7 @@ fn App.answer(edit self, question: Question, typed: Str) {
       }
 
       @move_to(row, @column)
+      @pane = :grid
     }
   }
 }
@@ -91,17 +107,63 @@ pub fn App.delete_column(edit self) {
   @notice = :news("Deleted {name}. Press u to undo.")
 }
 
+// A claim that's already there is selected, and not added again.
+fn App.add_claim(edit self, added: Claim) {
+  index = @sheet.claims.find(added) else @sheet.claims.size
+  if index == @sheet.claims.size { @apply(:add_claim(added)) }
+  @select_claim(index)
+}
+
+pub fn App.claim_multiplicative(edit self) {
+  name = (@selected_column() else return).name
+  @add_claim(:multiplicative(name)) catch mistake { @refuse(mistake.message) }
+}
+
+pub fn App.start_comparison(edit self) {
+  if @selected_column() is some(column) { @ask(:new_claim, "{column.name} = ") }
+}
+
+pub fn App.edit_claim(edit self) {
+  if @selected_claim() is some(selected) { @ask(:edit_claim, selected.line()) }
+}
+
+pub fn App.delete_claim(edit self) {
+  line = (@selected_claim() else return).line()
+  @apply(:remove_claim(@claim_index)) catch mistake { return @refuse(mistake.message) }
+  @notice = :news("Deleted \"{line}\". Press u to undo.")
+}
+
+// Moves to where the selected claim first fails, or else to the last position that was checked.
+pub fn App.visit_claim(edit self) {
+  subject = (@selected_claim() else return).subjects()[0]
+  found = @current_results() else return
+  row = match found.verdicts[@claim_index] {
+    :unchecked => 0
+    :holds(through) => through
+    :refuted(position, _) => position
+  }
+
+  column = @sheet.columns.find_where(column => column.name == subject)
+  @move_to(row, column else panic("a claim is about columns of its sheet"))
+  @pane = :grid
+}
+
 // Every change to the sheet comes through here, so every one can be undone.
 fn App.apply(edit self, take change: Change) {
   changed = @sheet.value.after(change)
   if changed == @sheet.value { return }
   @past.push(replace(edit @sheet, Frozen.of(changed)))
-  @move_to(@row, @column)
+  @keep_cursors_inside()
 }
 
 pub fn App.undo(edit self) {
   @sheet = @past.pop() else return @refuse("there's nothing to undo")
+  @keep_cursors_inside()
+}
+
+fn App.keep_cursors_inside(edit self) {
   @move_to(@row, @column)
+  @select_claim(@claim_index)
 }
 
 pub fn App.refuse(edit self, reason: Str) { @notice = :refusal(reason) }

@@ -39,8 +39,19 @@ pub fn draw(edit frame: Frame, state: App) {
     heading_style = Style { bold: true, color: if is_selected { :cyan } else { :usual } }
     frame.put(x + gap, 0, fitted(shown.heading, shown.width), heading_style)
     for line, cell in shown.cells {
-      style = Style { reverse: is_selected and top + line == state.row }
+      row = top + line
+      is_cursor = is_selected and row == state.row
+      is_wrong = found is some(current) and current.is_counterexample(index, row)
+      style = Style {
+        color: if is_wrong { :red } else { :usual },
+        reverse: is_cursor and state.pane is :grid,
+        underline: is_cursor and state.pane is :claims,
+      }
+
       frame.put(x + gap, line + 1, fitted(cell, shown.width), style)
+      if is_wrong {
+        frame.put(x + gap + shown.width, line + 1, "✗", Style { color: :red })
+      }
     }
 
     x += gap + shown.width

@@ -5,6 +5,8 @@ import ./app { App }
 import ./grid
 
 const page_rows = 10
+const max_claim_lines = 5
+const max_claim_width = 32
 const muted = Style { dim: true }
 
 // This runs again after every key or timer, so change the state only inside a handler.
@@ -18,9 +20,20 @@ pub fn show(edit state: App) {
   ui.separator()
   selection(state)
   ui.separator()
+  claim_list(state)
+  ui.separator()
   if state.mode is :asking(_) { return prompt(edit state) }
-  footer(state, "a add  e edit  d delete  r rows  g go to  u undo  q quit")
-  table_keys(edit state)
+  match state.pane {
+    :grid => {
+      footer(state, "a add  e edit  m multiplicative?  c compare  Tab claims  q quit")
+      table_keys(edit state)
+    }
+    :claims => {
+      footer(state, "Enter go there  a add  e edit  d delete  Tab table  q quit")
+      claim_keys(edit state)
+    }
+  }
+
   sheet_keys(edit state)
 }
 
@@ -64,6 +77,40 @@ fn selection(state: App) {
   ui.styled_text(runs, wraps: false)
 }
 
+// A line for each claim, or for those around the selected one if there are many.
+fn claim_list(state: App) {
+  claims = state.sheet.claims
+  if claims.is_empty() {
+    return ui.label("No claims yet. Press m or c on a column.", style: muted)
+  }
+
+  count = min(claims.size, max_claim_lines)
+  first = (state.claim_index - count / 2).clamp(0, claims.size - count)
+  width = min(claims.map(listed => listed.line().size).max() else 0, max_claim_width)
+  found = state.current_results()
+  for index in first..first + count {
+    verdict = found.map(current => current.verdicts[index])
+    (mark, color): (Str, tui.Color) = match verdict {
+      some(:holds(_)) => ("✓", :green)
+      some(:refuted(_, _)) => ("✗", :red)
+      some(:unchecked) | none => ("?", :yellow)
+    }
+
+    is_selected = state.pane is :claims and index == state.claim_index
+    title = tui.truncate(claims[index].line(), width).pad_end(width)
+    runs: List<Run> = [
+      Run { text: "{mark} ", style: Style { color } },
+      Run { text: title, style: Style { reverse: is_selected } },
+      Run { text: "  {verdict?.describe() else "working…"}", style: Style { color } },
+    ]
+    ui.styled_text(runs, wraps: false)
+  }
+
+  if count < claims.size {
+    ui.label("  claims {first + 1} to {first + count} of {claims.size}", style: muted)
+  }
+}
+
 fn table_keys(edit state: App) {
   (row, column) = (state.row, state.column)
   if ui.is_pressed(:up) { state.move_to(row - 1, column) }
@@ -76,10 +123,23 @@ fn table_keys(edit state: App) {
   if ui.is_pressed(:end) { state.move_to(state.sheet.rows - 1, column) }
   if ui.is_pressed(:char('e')) or ui.is_pressed(:enter) { state.edit_column() }
   if ui.is_pressed(:char('d')) { state.delete_column() }
+  if ui.is_pressed(:char('a')) { state.ask(:new_column) }
+  if ui.is_pressed(:tab) { state.pane = :claims }
+}
+
+fn claim_keys(edit state: App) {
+  if ui.is_pressed(:up) { state.select_claim(state.claim_index - 1) }
+  if ui.is_pressed(:down) { state.select_claim(state.claim_index + 1) }
+  if ui.is_pressed(:enter) { state.visit_claim() }
+  if ui.is_pressed(:char('e')) { state.edit_claim() }
+  if ui.is_pressed(:char('d')) { state.delete_claim() }
+  if ui.is_pressed(:char('a')) { state.ask(:new_claim) }
+  if ui.is_pressed(:tab) or ui.is_pressed(:escape) { state.pane = :grid }
 }
 
 fn sheet_keys(edit state: App) {
-  if ui.is_pressed(:char('a')) { state.ask(:new_column) }
+  if ui.is_pressed(:char('m')) { state.claim_multiplicative() }
+  if ui.is_pressed(:char('c')) { state.start_comparison() }
   if ui.is_pressed(:char('r')) { state.ask(:rows) }
   if ui.is_pressed(:char('g')) { state.ask(:go_to) }
   if ui.is_pressed(:char('u')) { state.undo() }

@@ -103,3 +103,33 @@ test "the number of rows can be changed, and the cursor stays in the table" {
   expect screen.press("r121\rg120\r").has("known through q^120 q^120: 16")
   expect screen.press("r7\r").has("known through q^6 q^6: 4")
 }
+
+test "m and c make claims about the column under the cursor" {
+  var screen = open(Sheet.parse("column s = sigma(1)\ncolumn t = sigma(3)"))
+  lines = screen.press("mmct mod 6\rct mod 12\r")
+  expect lines.has("✓ s is multiplicative holds through q^99, not checked further")
+  expect lines.has("✓ s = t mod 6 holds through q^99, not checked further")
+  expect lines.has("✗ s = t mod 12 fails first at q^2: 3 and 9 leave 3 and 9 mod 12")
+  expect lines[3] == "2 │ 3✗ 9✗" and screen.state.sheet.claims.size == 3
+}
+
+test "Enter on a claim goes to its counterexample" {
+  var screen = open(Sheet.example())
+  expect screen.press("\t{down.repeat(9)}\r").has("known through q^4 q^4: 576")
+  expect ui.highlighted_text(screen.frame_after("")).trim() == "576"
+}
+
+test "a claim can be edited and deleted" {
+  var screen = open(Sheet.parse("column f = [1]\ncolumn g = 8\nclaim f = g"))
+  expect screen.press("\te mod 7\r").has("✓ f = g mod 7 holds through q^0, not checked further")
+  expect screen.press("af = h\r").has(`Not done: "f = h" needs a column named h`)
+  _ = screen.press(escape)
+  expect screen.press("dde\r").has("No claims yet. Press m or c on a column.")
+}
+
+test "a long list of claims scrolls" {
+  var screen = open(Sheet.parse("column f = q"))
+  for modulus in 2..=9 { _ = screen.press("cf mod {modulus}\r") }
+  expect screen.press("").has("claims 4 to 8 of 8")
+  expect screen.press("\t{"\x1b[A".repeat(7)}").has("claims 1 to 5 of 8")
+}
