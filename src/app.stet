@@ -1,16 +1,18 @@
 // The state of the interface, and what the user can do to it. There are no ports here.
+import big { Integer }
 import ./formula { Mistake }
 import ./results { Results }
 import ./sheet { Change, Claim, Column, Sheet }
 
 // What the line that's being typed is for.
-pub table Question | title: Str   | hint: Str {
-  new_column       | "New column" | "E4 = 1 + 240*sigma(3)   D = q*prod(1 - q^n)^24   g = [0, 1, -24]"
-  edit_column      | "Column"     | "Enter accepts, and Esc leaves it as it was"
-  new_claim        | "New claim"  | "f = g   f = g mod 691   f is multiplicative"
-  edit_claim       | "Claim"      | "f = g   f = g mod 691   f is multiplicative"
-  rows             | "Rows"       | "How many powers of q to work out, from q^0"
-  go_to            | "Go to q^"   | "The power to move to"
+pub table Question | title: Str    | hint: Str {
+  new_column       | "New column"  | "E4 = 1 + 240*sigma(3)   D = q*prod(1 - q^n)^24   g = [0, 1, -24]"
+  edit_column      | "Column"      | "Enter accepts, and Esc leaves it as it was"
+  coefficient      | "Coefficient" | "Enter accepts it and moves down, and Esc leaves it as it was"
+  new_claim        | "New claim"   | "f = g   f = g mod 691   f is multiplicative"
+  edit_claim       | "Claim"       | "f = g   f = g mod 691   f is multiplicative"
+  rows             | "Rows"        | "How many powers of q to work out, from q^0"
+  go_to            | "Go to q^"    | "The power to move to"
 }
 
 pub data Prompt { question: Question, typed: Text }
@@ -83,6 +85,7 @@ fn App.answer(edit self, question: Question, typed: Str) {
       @pane = :grid
     }
     :edit_column => @apply(:replace_column(@column, Column.parse(typed)))
+    :coefficient => @set_coefficient(typed)
     :new_claim => @add_claim(Claim.parse(typed))
     :edit_claim => @apply(:replace_claim(@claim_index, Claim.parse(typed)))
     :rows => @apply(:set_rows(sheet.parse_rows(typed)))
@@ -105,6 +108,47 @@ pub fn App.delete_column(edit self) {
   name = (@selected_column() else return).name
   @apply(:remove_column(@column)) catch mistake { return @refuse(mistake.message) }
   @notice = :news("Deleted {name}. Press u to undo.")
+}
+
+fn App.selected_guess(self) -> List<Integer> {
+  if @selected_column() is some(column) and column.formula is :guess(terms) { return terms }
+  fail Mistake { message: "only a guess has terms to type. Press a, and enter g = [] to add one" }
+}
+
+// Starts typing over the cell under the cursor, which is in a guess or just below it.
+pub fn App.start_coefficient(edit self, first: Char) {
+  terms = @selected_guess() catch mistake { return @refuse(mistake.message) }
+  if @row > terms.size {
+    return @refuse("a guess has no gaps, so type q^{terms.size} first")
+  }
+
+  @ask(:coefficient, "{first}")
+}
+
+fn App.set_coefficient(edit self, typed: Str) {
+  value = formula.parse_integer(typed.trim())
+    else fail Mistake { message: "a coefficient is a whole number" }
+  var terms = @selected_guess()
+  if @row == terms.size { terms.push(value) } else { terms[@row] = value }
+  @set_guess(terms)
+  @move_to(@row + 1, @column)
+}
+
+pub fn App.erase_last_term(edit self) {
+  {
+    var terms = @selected_guess()
+    if terms.pop() is none { return }
+    erased = terms.size
+    @set_guess(terms)
+    @move_to(erased, @column)
+    @notice = :news("Erased the guess at q^{erased}.")
+  } catch mistake {
+    @refuse(mistake.message)
+  }
+}
+
+fn App.set_guess(edit self, take terms: List<Integer>) {
+  @apply(:replace_column(@column, @sheet.columns[@column].with_terms(terms)))
 }
 
 // A claim that's already there is selected, and not added again.

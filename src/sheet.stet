@@ -1,4 +1,5 @@
 // What the user has typed: the columns, the claims about them and the number of rows.
+import big { Integer }
 import ./checks { Modulus }
 import ./formula { Formula, Mistake }
 
@@ -29,6 +30,12 @@ pub fn Column.parse(line: Str) -> Column {
   // A column is saved on one line, so no line break may stay in it.
   source = after.words().list().join(" ")
   Column { name, source, formula: formula.parse(source) }
+}
+
+// The same column, defined as a guess with these terms.
+pub fn Column.with_terms(self, take terms: List<Integer>) -> Column {
+  source = "[{terms.map(term => term.decimal()).join(", ")}]"
+  Column { name: @name, source, formula: :guess(terms) }
 }
 
 pub fn Column.line(self) -> Text { "{@name} = {@source}" }

@@ -125,6 +125,10 @@ fn table_keys(edit state: App) {
   if ui.is_pressed(:char('d')) { state.delete_column() }
   if ui.is_pressed(:char('a')) { state.ask(:new_column) }
   if ui.is_pressed(:tab) { state.pane = :claims }
+  if ui.is_pressed(:backspace) or ui.is_pressed(:delete) { state.erase_last_term() }
+  for first in "-0123456789".chars {
+    if ui.is_pressed(:char(first)) { state.start_coefficient(first) }
+  }
 }
 
 fn claim_keys(edit state: App) {

@@ -133,3 +133,22 @@ test "a long list of claims scrolls" {
   expect screen.press("").has("claims 4 to 8 of 8")
   expect screen.press("\t{"\x1b[A".repeat(7)}").has("claims 1 to 5 of 8")
 }
+
+test "a guess is typed down its column, and its claim follows" {
+  var screen = open(Sheet.parse("column g = []\ncolumn e = prod(1 - q^n)\nclaim g = e"))
+  expect screen.press("").has("? g = e not checked: too few terms are known")
+  expect screen.press("1\r-1\r").has("✓ g = e holds through q^1, not checked further")
+  expect screen.press("10\r").has("✗ g = e fails first at q^2: 10 is not -1")
+  expect screen.press("g2\r-1\r").has("g = [1, -1, -1]")
+  expect screen.press("\x7f\x7f").has("✓ g = e holds through q^0, not checked further")
+  expect screen.press("\x7f\x7f").has("g = []")
+}
+
+test "a term can be typed only where a guess can take it" {
+  var screen = open(Sheet.parse("column g = [1]\ncolumn f = q"))
+  expect screen.press("{down}{down}5").has("Not done: a guess has no gaps, so type q^1 first")
+  expect screen.press("g1\r1.5\r").has("Not done: a coefficient is a whole number")
+  _ = screen.press(escape)
+  expect screen.press("{right}5").any(line => line.starts_with("Not done: only a guess"))
+  expect screen.state.past.is_empty()
+}
