@@ -16,7 +16,7 @@ pub table Question | title: Str    | hint: Str {
 }
 
 pub data Prompt { question: Question, typed: Text }
-pub type Mode = browsing | asking(Prompt)
+pub type Mode = browsing | asking(Prompt) | reading_help | reading_details
 pub type Pane = grid | claims
 pub type Notice = news(Text) | refusal(Text)
 

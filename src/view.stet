@@ -7,6 +7,7 @@ import ./grid
 const page_rows = 10
 const max_claim_lines = 5
 const max_claim_width = 32
+const help_text: Str = embed "help.txt"
 const muted = Style { dim: true }
 
 // This runs again after every key or timer, so change the state only inside a handler.
@@ -25,16 +26,40 @@ pub fn show(edit state: App) {
   if state.mode is :asking(_) { return prompt(edit state) }
   match state.pane {
     :grid => {
-      footer(state, "a add  e edit  m multiplicative?  c compare  Tab claims  q quit")
+      footer(state, "a add  e edit  m multiplicative  c compare  Tab claims  ? help  q quit")
       table_keys(edit state)
     }
     :claims => {
-      footer(state, "Enter go there  a add  e edit  d delete  Tab table  q quit")
+      footer(state, "Enter go there  a add  e edit  d delete  Tab table  ? help  q quit")
       claim_keys(edit state)
     }
   }
 
   sheet_keys(edit state)
+  if state.mode is :reading_help { page(edit state, "Help", help_text.trim()) }
+  if state.mode is :reading_details { page(edit state, "In full", details(state)) }
+}
+
+fn page(edit state: App, title: Str, content: Str) {
+  ui.dialog("page", "{title} (PgUp and PgDn scroll, Esc closes)", width: :fixed(76), () => {
+    ui.text(content)
+    for key in [tui.Key.escape, :enter, :char('q'), :char('v'), :char('?')] {
+      if ui.is_pressed(key) { state.mode = :browsing }
+    }
+  })
+}
+
+// The selected claim or cell, with nothing cut short.
+fn details(state: App) -> Text {
+  found = state.current_results() else return "Working…"
+  if state.pane is :claims {
+    selected = state.selected_claim() else return "There are no claims."
+    return "{selected.line()}\n\n{found.verdicts[state.claim_index].describe()}"
+  }
+
+  column = state.selected_column() else return "There are no columns."
+  expansion = found.columns[state.column]
+  "{column.line()}\n{expansion.summary()}\n\nq^{state.row}: {expansion.digits(state.row) else "blank"}"
 }
 
 fn prompt(edit state: App) {
@@ -147,5 +172,7 @@ fn sheet_keys(edit state: App) {
   if ui.is_pressed(:char('r')) { state.ask(:rows) }
   if ui.is_pressed(:char('g')) { state.ask(:go_to) }
   if ui.is_pressed(:char('u')) { state.undo() }
+  if ui.is_pressed(:char('v')) { state.mode = :reading_details }
+  if ui.is_pressed(:char('?')) { state.mode = :reading_help }
   if ui.is_pressed(:char('q')) { ui.quit() }
 }

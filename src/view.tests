@@ -152,3 +152,40 @@ test "a term can be typed only where a guess can take it" {
   expect screen.press("{right}5").any(line => line.starts_with("Not done: only a guess"))
   expect screen.state.past.is_empty()
 }
+
+test "v shows every digit of a long coefficient or counterexample" {
+  var screen = open(Sheet.parse("column a = 7*(10^300 - 1)/9\ncolumn b = 0\nclaim a = b"))
+  for keys in ["v", "v\tv"] {
+    inside_dialog =
+      screen.press(keys).filter_map(line => line.split_text("│").list().reversed().get(1))
+    expect inside_dialog.join("").replace(" ", "").contains("7".repeat(300))
+  }
+}
+
+test "the help fits an ordinary terminal, and takes the keys until it's closed" {
+  var screen = open(Sheet.example())
+  text = screen.frame_after("?d").text()
+  expect help_text.lines().all(line => text.contains(line))
+  expect not screen.frame_after("q").text().contains("FORMULAS")
+  expect screen.state.past.is_empty() and not screen.session.has_quit()
+}
+
+const some_keys: List<Text> = [
+  "a", "e", "d", "m", "c", "u", "g", "v", "?", "\t", "\r", "\x7f", "\x1b", "\x1b[A", "\x1b[B",
+  "\x1b[C", "\x1b[D", "\x1b[F", "3\r", "-", "r2\r", "ah = g*f\r", "ak = []\r", "cf mod 2\r",
+]
+
+test "whatever is pressed, the cursors stay on the sheet and undo leads back" (choices: List<u8>) {
+  start = Sheet.parse("rows 6\ncolumn g = [0, 1]\ncolumn f = sigma(1)\nclaim g = f")
+  var screen = open(start, (50, 14))
+  for choice in choices.first_items(40) {
+    _ = screen.frame_after(some_keys[choice % some_keys.size])
+    (state, current) = (screen.state, screen.state.sheet.value)
+    expect state.row < current.rows and Sheet.parse(current.text()) == current
+    expect current.columns.is_empty() or state.selected_column() is not none
+    expect current.claims.is_empty() or state.selected_claim() is not none
+  }
+
+  while not screen.state.past.is_empty() { screen.state.undo() }
+  expect screen.state.sheet.value == start
+}
