@@ -1,29 +1,47 @@
-// qsheet
+// qsheet [SHEET]
 //
-// Shows a table of power series on the terminal until the user quits.
+// Shows a table of power series on the terminal, and saves its definitions as they change.
 import cli
 import io
 import screen_io { ScreenIo }
+import system
 import terminal
 import extra/term_ui as ui
 import ./app { App }
 import ./results { Results }
 import ./sheet { Sheet }
+import ./sheet_file { SheetFile }
 import ./view
 
-// A sheet of power series with whole-number coefficients.
-data Options is cli.Cli {}
+// A sheet of power series with whole-number coefficients. Press ? in it for help.
+data Options {
+  sheet: cli.File?,  // where the sheet is kept (sheet.txt by default)
+  empty: Bool,       // start a new sheet with no columns, in place of the example
+}
+
+Options is cli.Cli { sheet as "SHEET" }
 
 // How long the program has to finish after a signal such as SIGTERM.
 const time_to_stop = 5s
 
-// Takes over the terminal, runs the view until it ends, and then puts the terminal back.
-fn run_on_screen(edit state: App) -> ui.Ending {
-  (ending, received) = terminal.full_screen(time_to_stop, screen => with ScreenIo = screen.io() {
-    ui.run(edit state, (edit draft, edit provider) => with ui.View = edit provider {
-      if draft.current_results() is none { draft.latest = Frozen.of(Results.of(draft.sheet.value)) }
+type State { app: App, file: SheetFile }
 
-      view.show(edit draft)
+// One pass of the interface: the view, and then whatever its changes call for.
+fn step(edit state: State, path: Path) {
+  view.title(path.display(), state.file.problem)
+  view.show(edit state.app)
+  state.file.save_if_changed(path, state.app.sheet)
+  if state.app.current_results() is none {
+    state.app.latest = Frozen.of(Results.of(state.app.sheet.value))
+  }
+}
+
+// Takes over the terminal, runs the view until it ends, and then puts the terminal back.
+fn run_on_screen(edit state: State, path: Path) -> ui.Ending {
+  (ending, received) = terminal.full_screen(time_to_stop, screen => with ScreenIo = screen.io() {
+    // With the mouse off, the terminal can select digits to copy.
+    ui.run(edit state, ui.Options { uses_mouse: false }, (edit draft, edit provider) => {
+      with ui.View = edit provider { step(edit draft, path) }
     })
   })
 
@@ -32,11 +50,23 @@ fn run_on_screen(edit state: App) -> ui.Ending {
   ending
 }
 
+fn complain(message: Str) -> u8 { io.report(1, "qsheet: {system.unquoted_line(message)}") }
+
 fn main() -> u8 {
-  _ = cli.read<Options>("qsheet") catch e { return cli.report(e) }
-  var state = App.new(Sheet.example())
-  ending = run_on_screen(edit state) catch e {
-    return io.report(1, "qsheet: can't use the terminal: {e}")
+  options = cli.read<Options>("qsheet") catch e { return cli.report(e) }
+  path: Path = if options.sheet is some(file) { file.path() } else { "sheet.txt" }
+  fresh = if options.empty { Sheet.empty() } else { Sheet.example() }
+  (start, file) = sheet_file.load(path, fresh) catch mistake { return complain(mistake.message) }
+
+  var state = State { app: App.new(start), file }
+  ending = run_on_screen(edit state, path) catch e {
+    return complain("can't use the terminal: {e}")
+  }
+
+  state.file.save_at_exit(path, state.app.sheet)
+  if state.file.problem is some(problem) {
+    Console.print(state.app.sheet.value.text().trim_end())
+    return complain("the sheet is printed above, since it couldn't be saved: {problem}")
   }
 
   match ending {

@@ -1,37 +1,100 @@
-// These tests run the real main on a fake terminal. Time is simulated, so waiting takes no time.
-import sockets { FakeSignals }
-import system { FakeEnv, FakeLog, FakeStdin, FakeStdout }
-import unix { FakeTerminal }
-
-with Env = FakeEnv.new(),
-  Log = FakeLog.new(),
-  Signals = FakeSignals.new(),
-  Stdin = FakeStdin { input: [], stays_open: true },
-  Stdout, Console = FakeStdout.new(),
-  Terminal = FakeTerminal.new()
-
-test "q quits, and the terminal is put back" {
-  // If the q were lost, the program would rightly keep running.
-  run_as_written()
-  Stdin.after(2s, "q")
-  expect main() == 0 and Terminal.mode is :normal
-  expect Stdout.out.contains("sigma(3)")
+// These tests run the real main on a simulated machine, so waiting takes no time.
+import extra/tui
+import server/scenarios {
+  HostProcess, becomes_true, power_loss, read_file, run_command, set_disk_fault, start_command,
+  write_file,
 }
 
-test "Ctrl-C isn't a success" {
-  run_as_written()
-  Stdin.after(1s, "\x03")
-  expect main() == 130
+fn screen(program: HostProcess) -> Text {
+  var pane = tui.Pane.new(80, 24, 0)
+  _ = pane.push(program.terminal_output().bytes)
+  pane.frame(0).text()
 }
 
-test "the terminal is put back after SIGTERM" {
-  run_as_written()  // If the signal were lost, the program would rightly keep running.
-  Signals.after(1s, :term)
-  _ = main()
-  expect Terminal.mode is :normal and Signals.exit_signal == :term
+// Types the keys, and waits for the screen to show the text.
+fn press(program: HostProcess, keys: Str, expected: Str) {
+  program.type_text(keys)
+  expect becomes_true(5s, () => screen(program).contains(expected))
 }
 
-test "it says so if there's no terminal" {
-  Terminal.attached = false
-  expect main() == 1 and Log.lines.any(line => line.contains("can't use the terminal"))
+fn launch(arguments: Str) -> HostProcess {
+  program = start_command(arguments, has_terminal: true)
+  press(program, "", "? help")
+  program
+}
+
+fn exit_code_after(program: HostProcess, keys: Str) -> Int? {
+  program.type_text(keys)
+  program.wait_for_exit(10s)
+}
+
+test "a new sheet shows the example, and looking at it writes nothing" with scenarios {
+  scenarios.run(main, autostart: false, () => {
+    program = launch("")
+    press(program, "", "fails first at q^4: 576 is not -1472")
+    expect exit_code_after(program, "q") == 0 and read_file("sheet.txt") is none
+    expect not screen(program).contains("Delta")
+  })
+}
+
+test "an edit that's on the screen survives however the program ends" with scenarios {
+  ending = each("q", "ctrl-c", "term", "power")
+  scenarios.run(main, autostart: false, () => {
+    program = launch("week1.txt --empty")
+    press(program, "af = sigma(1)\rm", "holds through q^99")
+    match ending {
+      "q" => expect exit_code_after(program, "q") == 0
+      "ctrl-c" => expect exit_code_after(program, "\x03") == 130
+      "term" => {
+        program.signal(:term)
+        expect program.wait_for_exit(10s) is not none and not screen(program).contains("sigma")
+      }
+      else => power_loss()
+    }
+
+    expect read_file("week1.txt") == "rows 100\ncolumn f = sigma(1)\nclaim f is multiplicative\n"
+    again = launch("week1.txt")
+    press(again, "", "holds through q^99")
+    expect exit_code_after(again, "q") == 0
+  })
+}
+
+test "two copies on one sheet can't overwrite each other" with scenarios {
+  scenarios.run(main, autostart: false, () => {
+    copies = [launch("--empty"), launch("--empty")]
+    copies[0].type_text("af = 0\rq")
+    copies[1].type_text("af = 1\rq")
+    codes = copies.map(program => program.wait_for_exit(10s))
+    winner = codes.find(0) else panic("neither was saved")
+    expect read_file("sheet.txt") == "rows 100\ncolumn f = {winner}\n"
+    expect codes[1 - winner] == 1
+    expect copies[1 - winner].terminal_output().contains("column f = {1 - winner}")
+  })
+}
+
+test "a save that fails is shown, and tried again" with scenarios {
+  scenarios.run(main, autostart: false, () => {
+    program = launch("--empty")
+    set_disk_fault(:full)
+    press(program, "af = q\r", "NOT SAVED")
+    set_disk_fault(:ok)
+    expect exit_code_after(program, "q") == 0
+    expect read_file("sheet.txt") == "rows 100\ncolumn f = q\n"
+  })
+}
+
+test "a file that isn't a sheet is left alone" with scenarios {
+  scenarios.run(main, autostart: false, () => {
+    write_file("list.txt", "milk and eggs")
+    result = run_command("list.txt")
+    expect result.exit_code == 1 and result.stderr.contains("list.txt: line 1: expected rows")
+    expect read_file("list.txt") == "milk and eggs"
+  })
+}
+
+test "it says so if there's no terminal" with scenarios {
+  scenarios.run(main, autostart: false, () => {
+    result = run_command("")
+    expect result.exit_code == 1 and result.stderr.contains("can't use the terminal")
+  })
 }

@@ -74,7 +74,7 @@ pub fn Claim.subjects(self) -> List<Text> {
   }
 }
 
-// Only `Sheet.of` makes one, so its columns have different names, every name that's used is a
+// `Sheet.of` checks that its columns have different names, every name that's used is a
 // column's, and no column depends on itself.
 pub type Sheet {
   pub readonly rows: Rows,
@@ -153,6 +153,10 @@ pub fn Sheet.after(self, take change: Change) -> Sheet {
 }
 
 const default_rows = 100
+
+pub fn Sheet.empty() -> Sheet {
+  Sheet { rows: default_rows, columns: [], claims: [], order: [] }
+}
 
 // Reads what `Sheet.text` writes. Blank lines are skipped, so an empty text is an empty sheet.
 pub fn Sheet.parse(text: Str) -> Sheet {

@@ -10,6 +10,15 @@ const max_claim_width = 32
 const help_text: Str = embed "help.txt"
 const muted = Style { dim: true }
 
+// The top of the screen. A failed save stays there until one succeeds.
+pub fn title(file_name: Str, save_problem: Text?) {
+  if save_problem is some(problem) {
+    ui.text("NOT SAVED: {problem}", style: Style { color: :red, bold: true, reverse: true })
+  } else {
+    ui.label("Modular form coefficient sheet · {file_name}", style: muted)
+  }
+}
+
 // This runs again after every key or timer, so change the state only inside a handler.
 pub fn show(edit state: App) {
   ui.intercept_keys(_ => {
