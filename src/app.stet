@@ -16,7 +16,10 @@ pub table Question | title: Str    | hint: Str {
 }
 
 pub data Prompt { question: Question, typed: Text }
-pub type Mode = browsing | asking(Prompt) | reading_help | reading_details
+pub type Mode = browsing | asking(Prompt) | reading_help | reading_details | confirming_export
+
+// The view asks for an export, and main makes it.
+pub type ExportRequest = if_free | replacing
 pub type Pane = grid | claims
 pub type Notice = news(Text) | refusal(Text)
 
@@ -32,6 +35,7 @@ pub data App {
   claim_index: Size = 0,
   pane: Pane = :grid,
   mode: Mode = :browsing,
+  export_request: ExportRequest? = none,
   // It's shown until the next key.
   notice: Notice? = none,
 }

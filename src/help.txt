@@ -3,8 +3,8 @@ arrows, PgUp, PgDn, Home, End  move      g  go to a power
 Tab        the table or the claims       r  set the number of rows
 a  e  d    add, edit or delete one       u  undo
 0-9  -     type a term of a guess        v  view every digit
-Backspace  erase a guess's last term     q  quit
-m          is this column multiplicative?
+Backspace  erase a guess's last term     x  export as CSV
+m          is a column multiplicative?   q  quit
 c          compare it with another: f = g, or f = g mod 691
 
 FORMULAS

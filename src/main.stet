@@ -7,7 +7,8 @@ import screen_io { ScreenIo }
 import system
 import terminal
 import extra/term_ui as ui
-import ./app { App }
+import ./app { App, ExportRequest }
+import ./export
 import ./results { Results }
 import ./sheet { Sheet }
 import ./sheet_file { SheetFile }
@@ -15,8 +16,9 @@ import ./view
 
 // A sheet of power series with whole-number coefficients. Press ? in it for help.
 data Options {
-  sheet: cli.File?,  // where the sheet is kept (sheet.txt by default)
-  empty: Bool,       // start a new sheet with no columns, in place of the example
+  sheet: cli.File?,   // where the sheet is kept (sheet.txt by default)
+  export: cli.File?,  // where x writes the table (coefficients.csv by default)
+  empty: Bool,        // start a new sheet with no columns, in place of the example
 }
 
 Options is cli.Cli { sheet as "SHEET" }
@@ -24,24 +26,49 @@ Options is cli.Cli { sheet as "SHEET" }
 // How long the program has to finish after a signal such as SIGTERM.
 const time_to_stop = 5s
 
-type State { app: App, file: SheetFile }
+// Once this run has written the export, it's replaced without asking.
+type State { app: App, file: SheetFile, has_exported: Bool = false }
 
 // One pass of the interface: the view, and then whatever its changes call for.
-fn step(edit state: State, path: Path) {
+fn step(edit state: State, path: Path, export_path: Path) {
   view.title(path.display(), state.file.problem)
   view.show(edit state.app)
   state.file.save_if_changed(path, state.app.sheet)
   if state.app.current_results() is none {
     state.app.latest = Frozen.of(Results.of(state.app.sheet.value))
   }
+
+  if state.app.export_request.take() is some(request) {
+    export_table(edit state, request, path, export_path) catch e {
+      state.app.refuse("can't export to {e.unquoted()}")
+    }
+  }
+}
+
+fn export_table(edit state: State, request: ExportRequest, path: Path, export_path: Path) {
+  found =
+    state.app.current_results() else return state.app.refuse("the table is still being worked out")
+
+  if io.is_same_file(path, export_path) {
+    return state.app.refuse("the export would replace the sheet itself")
+  }
+
+  if request is :if_free and not state.has_exported and io.exists(export_path) {
+    state.app.mode = :confirming_export
+    return
+  }
+
+  io.save(export_path, export.to_csv(found.value))
+  state.has_exported = true
+  state.app.notice = :news("Exported to {export_path.display()}")
 }
 
 // Takes over the terminal, runs the view until it ends, and then puts the terminal back.
-fn run_on_screen(edit state: State, path: Path) -> ui.Ending {
+fn run_on_screen(edit state: State, path: Path, export_path: Path) -> ui.Ending {
   (ending, received) = terminal.full_screen(time_to_stop, screen => with ScreenIo = screen.io() {
     // With the mouse off, the terminal can select digits to copy.
     ui.run(edit state, ui.Options { uses_mouse: false }, (edit draft, edit provider) => {
-      with ui.View = edit provider { step(edit draft, path) }
+      with ui.View = edit provider { step(edit draft, path, export_path) }
     })
   })
 
@@ -55,11 +82,12 @@ fn complain(message: Str) -> u8 { io.report(1, "qsheet: {system.unquoted_line(me
 fn main() -> u8 {
   options = cli.read<Options>("qsheet") catch e { return cli.report(e) }
   path: Path = if options.sheet is some(file) { file.path() } else { "sheet.txt" }
+  export_path: Path = if options.export is some(file) { file.path() } else { "coefficients.csv" }
   fresh = if options.empty { Sheet.empty() } else { Sheet.example() }
   (start, file) = sheet_file.load(path, fresh) catch mistake { return complain(mistake.message) }
 
   var state = State { app: App.new(start), file }
-  ending = run_on_screen(edit state, path) catch e {
+  ending = run_on_screen(edit state, path, export_path) catch e {
     return complain("can't use the terminal: {e}")
   }
 

@@ -98,3 +98,36 @@ test "it says so if there's no terminal" with scenarios {
     expect result.exit_code == 1 and result.stderr.contains("can't use the terminal")
   })
 }
+
+test "x exports the sheet as it is now" with scenarios {
+  scenarios.run(main, autostart: false, () => {
+    program = launch("--empty")
+    press(program, "r2\raf = 1 + q\rx", "Exported to coefficients.csv")
+    expect read_file("coefficients.csv") is some(text) and text.starts_with("n,f\n0,1\n1,1\n\n")
+    expect exit_code_after(program, "e + q\rxq") == 0
+    expect read_file("coefficients.csv") is some(later) and later.starts_with("n,f\n0,1\n1,2\n\n")
+  })
+}
+
+test "an export asks before it replaces a file, and says if it fails" with scenarios {
+  scenarios.run(main, autostart: false, () => {
+    write_file("out.csv", "precious")
+    program = launch("--export out.csv")
+    press(program, "x", "Replace it?")
+    press(program, "n?", "FORMULAS")
+    set_disk_fault(:full)
+    press(program, "?xy", "Not done: can't export to out.csv")
+    expect read_file("out.csv") == "precious"
+    set_disk_fault(:ok)
+    press(program, "xy", "Exported to out.csv")
+    expect exit_code_after(program, "q") == 0
+  })
+}
+
+test "an export never replaces the sheet" with scenarios {
+  scenarios.run(main, autostart: false, () => {
+    program = launch("a.txt --export a.txt")
+    press(program, "mx", "the export would replace the sheet itself")
+    expect exit_code_after(program, "q") == 0
+  })
+}

@@ -35,11 +35,14 @@ pub fn show(edit state: App) {
   if state.mode is :asking(_) { return prompt(edit state) }
   match state.pane {
     :grid => {
-      footer(state, "a add  e edit  m multiplicative  c compare  Tab claims  ? help  q quit")
+      footer(
+        state,
+        "a add  e edit  m multiplicative  c compare  Tab claims  x export  ? help  q quit",
+      )
       table_keys(edit state)
     }
     :claims => {
-      footer(state, "Enter go there  a add  e edit  d delete  Tab table  ? help  q quit")
+      footer(state, "Enter go there  a add  e edit  d delete  Tab table  x export  ? help  q quit")
       claim_keys(edit state)
     }
   }
@@ -47,6 +50,15 @@ pub fn show(edit state: App) {
   sheet_keys(edit state)
   if state.mode is :reading_help { page(edit state, "Help", help_text.trim()) }
   if state.mode is :reading_details { page(edit state, "In full", details(state)) }
+  if state.mode is :confirming_export { export_question(edit state) }
+}
+
+fn export_question(edit state: App) {
+  ui.dialog("export", "Export", () => {
+    ui.text("The export's file is already there.\nReplace it?\n\ny replace  n keep")
+    if ui.is_pressed(:char('y')) { (state.mode, state.export_request) = (:browsing, :replacing) }
+    if ui.is_pressed(:char('n')) or ui.is_pressed(:escape) { state.mode = :browsing }
+  })
 }
 
 fn page(edit state: App, title: Str, content: Str) {
@@ -181,6 +193,7 @@ fn sheet_keys(edit state: App) {
   if ui.is_pressed(:char('r')) { state.ask(:rows) }
   if ui.is_pressed(:char('g')) { state.ask(:go_to) }
   if ui.is_pressed(:char('u')) { state.undo() }
+  if ui.is_pressed(:char('x')) { state.export_request = :if_free }
   if ui.is_pressed(:char('v')) { state.mode = :reading_details }
   if ui.is_pressed(:char('?')) { state.mode = :reading_help }
   if ui.is_pressed(:char('q')) { ui.quit() }

@@ -1,0 +1,51 @@
+// The export: one CSV file with the table, the columns' definitions and the claims' verdicts.
+import csv
+import ./results { Results }
+
+// An empty line separates the three parts.
+pub fn to_csv(found: Results) -> Text {
+  [coefficients(found), definitions(found), verdicts(found)].join("\n")
+}
+
+// No cell starts with a formula's text, so a spreadsheet has nothing to run.
+fn writer() -> csv.Writer { csv.Writer.for_programs(',', line_ending: :lf) }
+
+fn coefficients(found: Results) -> Text {
+  var out = writer()
+  out.write_cell("n")
+  for column in found.sheet.columns { out.write_cell(column.name) }
+  out.end_row()
+  for row in 0..found.sheet.rows {
+    out.write_cell("{row}")
+    for column in found.columns { out.write_cell(column.digits(row) else "") }
+    out.end_row()
+  }
+
+  out.take_text()
+}
+
+fn definitions(found: Results) -> Text {
+  var out = writer()
+  out.write_row(["column", "status"])
+  for index, column in found.sheet.columns {
+    out.write_row([column.line(), found.columns[index].summary()])
+  }
+
+  out.take_text()
+}
+
+fn verdicts(found: Results) -> Text {
+  var out = writer()
+  out.write_row(["claim", "verdict", "checked through", "first failure", "counterexample"])
+  for index, verdict in found.verdicts {
+    line = found.sheet.claims[index].line()
+    match verdict {
+      :unchecked => out.write_row([line, "not checked", "", "", ""])
+      :holds(through) => out.write_row([line, "holds so far", "{through}", "", ""])
+      :refuted(position, counterexample) =>
+        out.write_row([line, "fails", "{position}", "{position}", counterexample.describe()])
+    }
+  }
+
+  out.take_text()
+}
