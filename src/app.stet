@@ -30,6 +30,8 @@ pub data App {
   past: List<Frozen<Sheet>> = [],
   // These may be of an earlier sheet. Show only `current_results`.
   latest: Frozen<Results>? = none,
+  // Why the sheet as it is now couldn't be worked out, if it couldn't.
+  stop_reason: Text? = none,
   row: Size = 0,
   column: Size = 0,
   claim_index: Size = 0,

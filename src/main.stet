@@ -5,11 +5,12 @@ import cli
 import io
 import screen_io { ScreenIo }
 import system
+import tasks
 import terminal
 import extra/term_ui as ui
 import ./app { App, ExportRequest }
+import ./calculator
 import ./export
-import ./results { Results }
 import ./sheet { Sheet }
 import ./sheet_file { SheetFile }
 import ./view
@@ -29,25 +30,27 @@ const time_to_stop = 5s
 // Once this run has written the export, it's replaced without asking.
 type State { app: App, file: SheetFile, has_exported: Bool = false }
 
-// One pass of the interface: the view, and then whatever its changes call for.
+// One pass of the interface. It does what the last key called for, and then runs the view. The view
+// has to come last, since a result that arrives in the background gets only one pass to be drawn.
 fn step(edit state: State, path: Path, export_path: Path) {
-  view.title(path.display(), state.file.problem)
-  view.show(edit state.app)
   state.file.save_if_changed(path, state.app.sheet)
-  if state.app.current_results() is none {
-    state.app.latest = Frozen.of(Results.of(state.app.sheet.value))
-  }
+  outcome = calculator.outcome(state.app.sheet)
+  if outcome is some(:finished(found)) { state.app.latest = found }
+  state.app.stop_reason = if outcome is some(:stopped(reason)) { reason } else { none }
 
   if state.app.export_request.take() is some(request) {
     export_table(edit state, request, path, export_path) catch e {
       state.app.refuse("can't export to {e.unquoted()}")
     }
   }
+
+  view.title(path.display(), state.file.problem)
+  view.show(edit state.app)
 }
 
 fn export_table(edit state: State, request: ExportRequest, path: Path, export_path: Path) {
   found =
-    state.app.current_results() else return state.app.refuse("the table is still being worked out")
+    state.app.current_results() else return state.app.refuse("the table hasn't been worked out yet")
 
   if io.is_same_file(path, export_path) {
     return state.app.refuse("the export would replace the sheet itself")
@@ -65,11 +68,15 @@ fn export_table(edit state: State, request: ExportRequest, path: Path, export_pa
 
 // Takes over the terminal, runs the view until it ends, and then puts the terminal back.
 fn run_on_screen(edit state: State, path: Path, export_path: Path) -> ui.Ending {
+  // With the mouse off, the terminal can select digits to copy.
+  options = ui.Options { uses_mouse: false, redraw_on: calculator.changed }
   (ending, received) = terminal.full_screen(time_to_stop, screen => with ScreenIo = screen.io() {
-    // With the mouse off, the terminal can select digits to copy.
-    ui.run(edit state, ui.Options { uses_mouse: false }, (edit draft, edit provider) => {
-      with ui.View = edit provider { step(edit draft, path, export_path) }
-    })
+    tasks.cancel_when(
+      () => ui.run(edit state, options, (edit draft, edit provider) => {
+        with ui.View = edit provider { step(edit draft, path, export_path) }
+      }),
+      () => calculator.serve(),
+    )
   })
 
   // If a signal stopped the program, it exits by that signal once main has returned.

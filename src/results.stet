@@ -16,7 +16,7 @@ pub type Results {
 
 // Columns that can't have changed since `earlier` are taken from it, so that typing a guess doesn't
 // wait for the other columns.
-pub fn Results.of(current: Sheet, earlier: Results? = none) -> Results {
+pub fn Results.of(current: Sheet, earlier: Frozen<Results>? = none) -> Results {
   var done = Map<Text, Expansion>(), changed = Set<Text>()
   for index in current.order {
     column = current.columns[index]

@@ -81,7 +81,7 @@ test "reusing earlier results gives what starting afresh does" (steps: List<(Edi
 
     // Several edits may be made before the sheet is worked out again.
     if is_skipped { continue }
-    latest = Results.of(current, latest)
+    latest = Results.of(current, Frozen.of(latest))
     expect latest == Results.of(current)
   }
 }

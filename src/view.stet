@@ -72,7 +72,7 @@ fn page(edit state: App, title: Str, content: Str) {
 
 // The selected claim or cell, with nothing cut short.
 fn details(state: App) -> Text {
-  found = state.current_results() else return "Working…"
+  found = state.current_results() else return progress(state)
   if state.pane is :claims {
     selected = state.selected_claim() else return "There are no claims."
     return "{selected.line()}\n\n{found.verdicts[state.claim_index].describe()}"
@@ -110,7 +110,9 @@ fn footer(state: App, hint: Str) {
 fn selection(state: App) {
   column = state.selected_column() else return ui.label("This sheet has no columns yet.")
   ui.label(column.line(), style: Style { color: :cyan })
-  found = state.current_results() else return ui.label("Working…")
+  found =
+    state.current_results() else return ui.label(progress(state), style: Style { color: :yellow })
+
   expansion = found.columns[state.column]
   if expansion.problem is not none {
     return ui.label(expansion.summary(), style: Style { color: :red })
@@ -121,6 +123,14 @@ fn selection(state: App) {
     Run { text: "q^{state.row}: {expansion.digits(state.row) else "blank"}" },
   ]
   ui.styled_text(runs, wraps: false)
+}
+
+fn progress(state: App) -> Text {
+  if state.stop_reason is some(reason) {
+    return "Stopped: {reason}. Try fewer rows (r) or undo (u)."
+  }
+
+  "Working out {state.sheet.rows} rows… You can go on editing, or undo (u)."
 }
 
 // A line for each claim, or for those around the selected one if there are many.
@@ -147,7 +157,7 @@ fn claim_list(state: App) {
     runs: List<Run> = [
       Run { text: "{mark} ", style: Style { color } },
       Run { text: title, style: Style { reverse: is_selected } },
-      Run { text: "  {verdict?.describe() else "working…"}", style: Style { color } },
+      Run { text: "  {verdict?.describe() else "not checked yet"}", style: Style { color } },
     ]
     ui.styled_text(runs, wraps: false)
   }

@@ -1,7 +1,7 @@
-// Types into the built program, PROGRAM, on a terminal of its own, and checks what it draws.
-//
-// Keep this to starting, a key or two and quitting. Test whole screens with a ui.Session.
+// Types into the built program, PROGRAM, on a terminal of its own, and checks what it draws. This
+// covers what takes real time: a long calculation, and one that would never end.
 import exec
+import io
 import net
 import settings
 import tasks
@@ -10,7 +10,7 @@ import extra/tui
 // Plays the program's output on `screen`, which is a terminal emulator, until that shows `text`.
 fn wait_for(terminal: net.Conn, edit screen: tui.Pane, text: Str) {
   while not screen.frame(0).text().contains(text) {
-    output = tasks.limit_waits(10s, () => terminal.next()) catch _ { none }
+    output = tasks.limit_waits(60s, () => terminal.next()) catch _ { none }
     _ = screen.push(output else panic("it didn't show {text}, but {screen.frame(0).text()}"))
   }
 }
@@ -25,14 +25,35 @@ fn main() {
     input_permit: exec.any_input(),
   }
 
-  // To pass arguments, write "{program} ARG" in place of `program`.
   :started(child) = exec.start(program, options) else panic("it didn't start")
   terminal = Exec.stream(child, :input) else panic("it has no terminal")
   var screen = tui.Pane.new(80, 24, 0)
-  wait_for(terminal, edit screen, "sigma(3)")
-  terminal.add("q".bytes)
+  steps = [
+    ("", "holds through q^99,"),
+    // This result has to appear with no further key.
+    ("r3001\r", "Delta = s11 mod 691      holds through q^3000,"),
+    // A million rows would take days, and meanwhile nothing old is shown or exported.
+    ("r1000000\r", "Delta is multiplicative  not checked yet"),
+    ("x", "the table hasn't been worked out yet"),
+    ("u", "holds through q^3000,"),
+    ("x", "Exported to coefficients.csv"),
+    // That work was dropped, so it doesn't hold up the next.
+    ("r50\r", "holds through q^49,"),
+    ("r1000000\r", "Working out 1000000 rows"),
+  ]
+  for (keys, expected) in steps {
+    terminal.add(keys.bytes)
+    wait_for(terminal, edit screen, expected)
+  }
 
   // Read to the end, since it can't end while the terminal's buffer is full.
-  while tasks.limit_waits(10s, () => terminal.next()) is not none {}
+  terminal.add("q".bytes)
+  while tasks.limit_waits(60s, () => terminal.next()) is not none {}
   if not exec.wait_for_end(child) is :exited(0) { panic("it didn't end cleanly") }
+
+  // Ramanujan's tau(1000), from the published table.
+  exported = io.read_text("coefficients.csv")
+  lines = exported.lines()
+  row = lines[1001].split(',').list()
+  if row[0] != "1000" or row[3] != "-30328412970240000" { panic("the export has {row}") }
 }
