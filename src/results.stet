@@ -4,15 +4,25 @@ import ./checks { Verdict }
 import ./expand
 import ./sheet { Claim, Column, Sheet }
 
-// A column that has a problem has no terms.
-pub data Expansion { terms: Frozen<List<Integer>>, problem: Text? = none }
+// A column that has a problem has no terms. Writing a huge number in decimal is too slow to do for
+// each frame, so `decimals` has the terms as text.
+pub type Expansion {
+  terms: Frozen<List<Integer>>,
+  decimals: Frozen<List<Text>>,
+  pub readonly problem: Text? = none,
+}
 
 // It keeps its sheet, so that figures can't be shown under another sheet's headings.
 pub type Results {
   pub readonly sheet: Sheet,
   pub readonly columns: List<Expansion>,
   pub readonly verdicts: List<Verdict>,
-} where columns.size == sheet.columns.size and verdicts.size == sheet.claims.size
+  // Each verdict in words, for the same reason as `decimals`.
+  pub readonly descriptions: List<Text>,
+}
+  where columns.size == sheet.columns.size
+    and verdicts.size == sheet.claims.size
+    and descriptions.size == verdicts.size
 
 // Columns that can't have changed since `earlier` are taken from it, so that typing a guess doesn't
 // wait for the other columns.
@@ -31,10 +41,12 @@ pub fn Results.of(current: Sheet, earlier: Frozen<Results>? = none) -> Results {
     }
   }
 
+  verdicts = current.claims.map(each_claim => verdict(each_claim, done))
   Results {
     sheet: current,
     columns: current.columns.map(column => named(done, column.name)),
-    verdicts: current.claims.map(each_claim => verdict(each_claim, done)),
+    verdicts,
+    descriptions: verdicts.map(outcome => outcome.describe()),
   }
 }
 
@@ -53,10 +65,12 @@ fn expansion(column: Column, rows: Size, done: Map<Text, Expansion>) -> Expansio
   }
 
   terms = expand.coefficients(column.formula, rows, inputs) catch e { return undefined("{e}") }
-  Expansion { terms: Frozen.of(terms) }
+  Expansion { terms: Frozen.of(terms), decimals: Frozen.of(terms.map(term => term.decimal())) }
 }
 
-fn undefined(problem: Str) -> Expansion { Expansion { terms: Frozen.of([]), problem } }
+fn undefined(problem: Str) -> Expansion {
+  Expansion { terms: Frozen.of([]), decimals: Frozen.of([]), problem }
+}
 
 fn verdict(checked: Claim, done: Map<Text, Expansion>) -> Verdict {
   match checked {
@@ -67,7 +81,7 @@ fn verdict(checked: Claim, done: Map<Text, Expansion>) -> Verdict {
 }
 
 // Every digit of the coefficient of q^row, or none if it's blank.
-pub fn Expansion.digits(self, row: Size) -> Text? { (try @terms.value.get(row)).decimal() }
+pub fn Expansion.digits(self, row: Size) -> Text? { @decimals.value.get(row) }
 
 pub fn Expansion.summary(self) -> Text {
   if @problem is some(problem) { return "undefined: {problem}" }

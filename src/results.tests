@@ -2,10 +2,8 @@ import ./formula
 
 fn results(lines: [Text]) -> Results { Results.of(Sheet.parse(lines.join("\n"))) }
 
-fn verdicts(found: Results) -> List<Text> { found.verdicts.map(outcome => outcome.describe()) }
-
 test "the example's theorems survive, and its guess doesn't" {
-  expect verdicts(Results.of(Sheet.example())) == [
+  expect Results.of(Sheet.example()).descriptions == [
     "holds through q^99, not checked further",
     "holds through q^99, not checked further",
     "holds through q^99, not checked further",
@@ -23,7 +21,7 @@ test "Ramanujan's congruence is checked only as far as the partitions are known"
   ])
   expect found.columns[0].summary() == "known through q^19"
   expect found.columns[0].digits(19) == "169229875" and found.columns[0].digits(20) is none
-  expect verdicts(found) == [
+  expect found.descriptions == [
     "holds through q^19, not checked further",
     "fails first at q^0: 5 and 0 leave 5 and 0 mod 25",
   ]
@@ -43,7 +41,7 @@ test "an undefined column says why, and leaves the columns that use it undefined
     "undefined: it uses pole, which is undefined",
     "no terms are known",
   ]
-  expect verdicts(found) == ["not checked: too few terms are known"]
+  expect found.descriptions == ["not checked: too few terms are known"]
 }
 
 type Name = a | b | c

@@ -75,7 +75,7 @@ fn details(state: App) -> Text {
   found = state.current_results() else return progress(state)
   if state.pane is :claims {
     selected = state.selected_claim() else return "There are no claims."
-    return "{selected.line()}\n\n{found.verdicts[state.claim_index].describe()}"
+    return "{selected.line()}\n\n{found.descriptions[state.claim_index]}"
   }
 
   column = state.selected_column() else return "There are no columns."
@@ -152,12 +152,18 @@ fn claim_list(state: App) {
       some(:unchecked) | none => ("?", :yellow)
     }
 
+    description = if found is some(current) {
+      current.descriptions[index]
+    } else {
+      "not checked yet"
+    }
+
     is_selected = state.pane is :claims and index == state.claim_index
     title = tui.truncate(claims[index].line(), width).pad_end(width)
     runs: List<Run> = [
       Run { text: "{mark} ", style: Style { color } },
       Run { text: title, style: Style { reverse: is_selected } },
-      Run { text: "  {verdict?.describe() else "not checked yet"}", style: Style { color } },
+      Run { text: "  {description}", style: Style { color } },
     ]
     ui.styled_text(runs, wraps: false)
   }

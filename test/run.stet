@@ -28,7 +28,7 @@ fn main() {
   :started(child) = exec.start(program, options) else panic("it didn't start")
   terminal = Exec.stream(child, :input) else panic("it has no terminal")
   var screen = tui.Pane.new(80, 24, 0)
-  steps = [
+  steps: List<(Text, Text)> = [
     ("", "holds through q^99,"),
     // This result has to appear with no further key.
     ("r3001\r", "Delta = s11 mod 691      holds through q^3000,"),
@@ -39,6 +39,9 @@ fn main() {
     ("x", "Exported to coefficients.csv"),
     // That work was dropped, so it doesn't hold up the next.
     ("r50\r", "holds through q^49,"),
+    // This has 477,122 digits, and moving past it takes no longer than for a short number.
+    ("abig = 3^1000000\r", "q^0: 179771011667"),
+    ("{"\x1b[C\x1b[D".repeat(200)}\x1b[B", "q^1: 0"),
     ("r1000000\r", "Working out 1000000 rows"),
   ]
   for (keys, expected) in steps {
