@@ -31,6 +31,16 @@ pub fn compare(a: [Integer], b: [Integer], modulus: Modulus?) -> Verdict {
       and every n in 0..at { agree(a[n], b[n], modulus) }
   }
 
+  // The counterexample quotes the numbers that are really there.
+  claim if result is :refuted(at, counterexample) {
+    counterexample
+      == if modulus is some(m) {
+        Counterexample.incongruent(a[at], b[at], m)
+      } else {
+        Counterexample.unequal(a[at], b[at])
+      }
+  }
+
   known = min(a.size, b.size)
   if known == 0 { return :unchecked }
   for n in 0..known {
@@ -75,8 +85,10 @@ pub fn multiplicative(a: [Integer]) -> Verdict {
     :unchecked => a.size < 2
     :holds(through) => through + 1 == a.size and is_multiplicative_below(a, a.size)
     :refuted(at, counterexample) => is_multiplicative_below(a, at)
-      and counterexample is :wrong_product(m, n, _, _)
+      and counterexample is :wrong_product(m, n, actual, factors)
       and 1 <= m <= n <= at < a.size
+      and actual == a[at]
+      and factors == (a[m], a[n])
       and m * n == at
       and are_coprime(m, n)
       and a[at].value() != a[m].value() * a[n].value()

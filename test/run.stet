@@ -37,7 +37,8 @@ fn main() {
     ("x", "the table hasn't been worked out yet"),
     ("u", "holds through q^3000,"),
     ("x", "Exported to coefficients.csv"),
-    // That work was dropped, so it doesn't hold up the next.
+    ("r72057594037927936\r", "Stopped: the work ran out of memory"),
+    // The work that was dropped or stopped doesn't hold up the next.
     ("r50\r", "holds through q^49,"),
     // This has 477,122 digits, and moving past it takes no longer than for a short number.
     ("abig = 3^1000000\r", "q^0: 179771011667"),
