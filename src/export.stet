@@ -7,7 +7,7 @@ pub fn to_csv(found: Results) -> Text {
   [coefficients(found), definitions(found), verdicts(found)].join("\n")
 }
 
-// No cell starts with a formula's text, so a spreadsheet has nothing to run.
+// Every cell is a number or starts with a letter, so a spreadsheet has nothing to run.
 fn writer() -> csv.Writer { csv.Writer.for_programs(',', line_ending: :lf) }
 
 fn coefficients(found: Results) -> Text {
@@ -42,8 +42,10 @@ fn verdicts(found: Results) -> Text {
     match verdict {
       :unchecked => out.write_row([line, "not checked", "", "", ""])
       :holds(through) => out.write_row([line, "holds so far", "{through}", "", ""])
-      :refuted(position, counterexample) =>
-        out.write_row([line, "fails", "{position}", "{position}", counterexample.describe()])
+      :refuted(position, counterexample) => {
+        details = "at q^{position}: {counterexample.describe()}"
+        out.write_row([line, "fails", "{position}", "{position}", details])
+      }
     }
   }
 

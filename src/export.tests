@@ -31,10 +31,10 @@ test "the export has every digit, every blank and each first counterexample" {
 
     claim,verdict,checked through,first failure,counterexample
     s is multiplicative,holds so far,6,,
-    g is multiplicative,fails,6,6,"a(6) = 15, but a(2) * a(3) = -3 * 5 = -15"
+    g is multiplicative,fails,6,6,"at q^6: a(6) = 15, but a(2) * a(3) = -3 * 5 = -15"
     few is multiplicative,not checked,,,
     few = s,holds so far,0,,
-    g = s mod 5,fails,2,2,-3 and 1073741825 leave 2 and 0 mod 5
+    g = s mod 5,fails,2,2,at q^2: -3 and 1073741825 leave 2 and 0 mod 5
     """
   expect to_csv(Results.of(Sheet.parse(text))) == expected + "\n"
 }
