@@ -17,3 +17,30 @@
 5. What I see and export belongs to the sheet as it is now, and not as it was before an edit.
 6. The export has the whole table, and the first counterexample to each claim that fails.
 7. What I've typed isn't lost without my being told.
+
+## Other rules that a user would notice
+- A column's known coefficients run from q^0 without gaps, so it's blank from its first unknown term
+  on. A guess can't skip a term.
+- Blanks are decided one operation at a time, with no algebra, so `g - g` is blank wherever `g` is.
+  Known zeros at the start of a factor do count: `q*g` is known one row further than `g`.
+- Nothing is worked out beyond the last row, so `f/q` has a blank last row. A guess's terms beyond the
+  last row are kept, but not used.
+- A column is undefined, and wholly blank, if a quotient in it has a known coefficient that isn't
+  whole, may have a negative power of q, or has a divisor with no known term other than 0. The
+  screen and the export say why. Columns that use it are undefined too, and claims about it are "not
+  checked".
+- Anything to the power 0 is 1.
+- A claim is about columns, and not formulas. A modulus is 1 or more.
+- An edit is refused if it would leave a name without a column, give two columns one name or make a
+  definition circular. So a column that's in use can't be deleted or renamed.
+- Names are ASCII, and case matters. q, n, sigma, prod and deriv are reserved.
+- Brackets in a formula can nest about 200 deep. Rows, exponents and positions can't pass 2^56.
+  Otherwise only time and memory limit a sheet, and one that runs out of memory says so.
+- A number that's too wide for its column has … in place of its middle. A dot is a cell that hasn't
+  been worked out yet, and nothing can be exported until all have.
+- A new sheet's file isn't written until its first change. `--empty` does nothing to an existing one.
+- If something else changes the sheet's file, it's not overwritten. While the sheet is unsaved for
+  any reason, the top line says so, and if it's still unsaved at the end, it's printed and the exit
+  code is 1.
+- An export asks before it first replaces an existing file, and never replaces the sheet's own.
+- Undo goes back as far as the start of this run.

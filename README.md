@@ -1,2 +1,93 @@
 # qsheet
-A sheet of power series with whole-number coefficients, for experiments with modular forms.
+A full-screen terminal sheet for experiments with modular forms, as power series with whole-number
+coefficients. Each column is a series and each row is a power of q. The sheet checks whether a column
+is multiplicative, and whether two columns are equal or congruent, and names the first counterexample.
+
+## Running it
+    stet build -o qsheet
+    ./qsheet                                       # sheet.txt, which starts as an example
+    ./qsheet week2.txt --empty --export week2.csv  # a new, empty sheet
+
+The sheet is saved at each change, as plain text. `x` exports to coefficients.csv, or to the file
+that `--export` names.
+
+    n        E4         E6    Delta        F  guess           s11
+    0 │       1          1        0        0      0             0
+    1 │     240       -504        1        1      1             1
+    2 │    2160     -16632      -24      -24    -24          2049
+    3 │    6720    -122976      252      252    252        177148
+    4 │   17520    -532728    -1472✗   -1472    576✗      4196353
+    5 │   30240   -1575504     4830     4830             48828126
+
+    ✓ Delta is multiplicative  holds through q^99, not checked further
+    ✓ F = Delta                holds through q^99, not checked further
+    ✓ Delta = s11 mod 691      holds through q^99, not checked further
+    ✗ guess = Delta            fails first at q^4: 576 is not -1472
+
+| Key | What it does |
+|-|-|
+| arrows, PgUp, PgDn, Home, End, `g` | Move, or go to a power |
+| `a`, `e`, `d` | Add, edit or delete a column, or in the list of claims, a claim |
+| a digit or `-`, Backspace | Type a term of a guess, or erase its last term |
+| `m` | Claim that this column is multiplicative |
+| `c` | Compare it with another column, as in `f = g` or `f = g mod 691` |
+| Tab | Switch between the table and the claims. Enter on a claim goes to its counterexample |
+| `v` | View every digit of a cell or a counterexample |
+| `r`, `u`, `x`, `?`, `q` | Set the number of rows, undo, export, help, quit |
+
+## Columns
+Press `a`, and type `NAME = FORMULA`.
+
+| Example | Meaning |
+|-|-|
+| `s3 = sigma(3)` | The coefficient of q^n is the sum of d^3 over the divisors d of n. The constant term is 0 |
+| `r = sigma(0, [0, 1, 0, -1])` | The same, with each term weighted by the list's entry at d mod 4, counted from 0 |
+| `P = 1/prod(1 - q^n)` | A product over n = 1, 2, 3, … |
+| `odd = prod(1 + q^(2n - 1))` | Either sign, and any exponent an + b that starts at 1 or more |
+| `g = [0, 1, -24]` | A guess, from q^0. Its later terms are unknown, and not 0 |
+| `h = (P^2 - 3*q*g)*P^-1` | `+ - * / ^` on columns, whole numbers and q. Write every `*` |
+| `P2 = P(q^2)` | q^2 in place of q |
+| `p5 = P[5n+4]` | The series whose coefficient of q^n is P's of q^(5n+4) |
+| `dP = deriv(P)` | q d/dq |
+
+Every quotient has to be a power series with whole coefficients, so divide last: write `(f + g)/2`
+and not `f/2 + g/2`. For Ramanujan's congruence, add `P`, `p5` and `zero = 0`, move to `p5`, press `c`
+and complete the line to `p5 = zero mod 5`. It holds through q^19, because 100 rows of P give only 20
+of p5.
+
+The time grows with the square of the rows. The example takes about 0.2 s for 1,000 rows and 13 s for
+10,000. You can go on editing, or undo, while it works.
+
+## The export
+One CSV file has three parts, with an empty line between them: the table, each column's definition
+and how far it's known, and each claim's verdict with its first counterexample. Every digit is
+written. Spreadsheets round numbers of more than 15 digits, so import those columns as text.
+
+## What's proved
+For series of any length and integers of any size:
+- **The checks.** A claim is said to hold exactly as far as its coefficients are known, and it's true
+  that far. A failure is a real counterexample, and no earlier position has one.
+- **The arithmetic.** Divisor sums, sums, negation, products of two series, `f(q^k)`, `f[an+b]` and
+  `deriv` have exactly the coefficients that their definitions give, and stop where the known terms
+  run out. No unknown term of a factor could change a coefficient that's given for a product.
+- **Division.** A quotient that's given, multiplied by the divisor, agrees with the dividend for as
+  many terms as it has.
+
+## What's only tested
+- Infinite products and powers, against published coefficients, classical identities and plain
+  versions.
+- When a quotient is refused, and that more terms or rows never change a coefficient that a whole
+  formula gave.
+- Reading formulas, passing the right columns to the arithmetic and the checks, and the wording of
+  verdicts.
+- The screen, the keys, undo, background work, saving and the export, and that they never use an
+  earlier version of the sheet.
+
+## The code
+| In src/ | What it has |
+|-|-|
+| series, sources, checks | The mathematics, with its proofs |
+| formula, expand | Reading a formula, and turning it into coefficients |
+| sheet, results | What was typed, and what follows from it |
+| app, view, grid | The state of the interface, the screen and its keys |
+| calculator, sheet_file, export, main | Background work, the two files, and starting up |
