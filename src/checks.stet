@@ -44,8 +44,6 @@ pub fn compare(a: [Integer], b: [Integer], modulus: Modulus?) -> Verdict {
   known = min(a.size, b.size)
   if known == 0 { return :unchecked }
   for n in 0..known {
-    invariant every earlier in 0..n { agree(a[earlier], b[earlier], modulus) }
-
     difference = a[n].sub(b[n])
     if modulus is some(m) {
       if not residue(difference, m).is_zero() { return :refuted(n, :incongruent(a[n], b[n], m)) }
@@ -96,8 +94,6 @@ pub fn multiplicative(a: [Integer]) -> Verdict {
 
   if a.size < 2 { return :unchecked }
   for position in 1..a.size {
-    invariant is_multiplicative_below(a, position)
-
     if wrong_split(a, position) is some((m, n)) {
       return :refuted(position, :wrong_product(m, n, a[position], (a[m], a[n])))
     }

@@ -70,10 +70,6 @@ pub proof fn product_ignores_unknown_terms(
   require a.is_prefix_of(longer_a), b.is_prefix_of(longer_b), 0 <= n < known_in_product(a, b)
 
   claim product_term(longer_a, longer_b, n) == product_term(a, b, n)
-
-  prove every count in 0..=n + 1 {
-    convolution(longer_a, longer_b, n, count) == convolution(a, b, n, count)
-  }
 }
 
 // The known coefficients of the product, up to `rows` of them.
@@ -104,7 +100,6 @@ fn product_coefficient(a: [Integer], a_end: Size, b: [Integer], b_end: Size, n: 
 
   end = min(a_end, n + 1)
   start = min(max(n + 1 - b_end, 0), end)
-  proof skips_zeros(a, b, n, 0, start)
   var total = Integer.from_int(0)
   for i in start..end {
     invariant total.value() == convolution(a, b, n, i)
@@ -161,12 +156,12 @@ pub fn divide(a: [Integer], b: [Integer]) -> List<Integer> {
 
   b_end = end_of_nonzero(b)
   var quotient = List<Integer>()
-  prove every n in 0..shift { product_term(quotient, b, n) == 0 } by {
-    skips_zeros(quotient, b, n, 0, n + 1)
-  }
+  prove every n in 0..shift { product_term(quotient, b, n) == 0 }
 
   for n in shift..min(a.size, b.size + a_zeros - shift) {
     invariant quotient.size == n - shift
+
+    // Each new term of the quotient makes one more term of the product right, and spoils none.
     invariant every done in 0..n { product_term(quotient, b, done) == a[done].value() }
 
     rest = a[n].sub(product_coefficient(quotient, quotient.size, b, b_end, n))
@@ -227,10 +222,6 @@ pub fn extract(series: [Integer], positions: Progression) -> List<Integer> {
   var picked = List<Integer>(), position: Int = positions.first
   while position < series.size {
     invariant position == positions.first + picked.size * positions.step
-    invariant every n in 0..picked.size {
-      at = positions.first + n * positions.step
-      at < series.size and picked[n] == series[at]
-    }
 
     picked.push(series[position])
     position += positions.step

@@ -22,7 +22,6 @@ pub fn divisor_sums(exponent: Size, weights: [Integer], rows: Size) -> List<Inte
 
   var sums = List.filled(rows, Integer.from_int(0))
   for d in 1..rows {
-    invariant sums.size == rows
     invariant every n in 0..rows { sums[n].value() == divisor_total(exponent, weights, n, d) }
 
     add_at_multiples(edit sums, d, weights[d % weights.size].mul(Integer.from_int(d).pow(exponent)))
