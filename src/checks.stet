@@ -58,6 +58,7 @@ pub fn compare(a: [Integer], b: [Integer], modulus: Modulus?) -> Verdict {
 // The least residue that isn't negative.
 fn residue(value: Integer, modulus: Modulus) -> Integer {
   claim 0 <= result.value() < modulus.value()
+  claim big.is_congruent(value.value(), result.value(), modulus.value())
   claim (result.value() == 0) == (value.value() % modulus.value() == 0)
 
   division = value.div_rem_floor(modulus) else panic("a modulus isn't 0")
@@ -150,6 +151,18 @@ fn is_coprime(m: Size, n: Size) -> Bool {
 
 // Spells out the counterexample, with every digit.
 pub fn Counterexample.describe(self) -> Text {
+  // Each figure is the exact one, including those that are only worked out here.
+  claim if self is :unequal(left, right) { result == "{left.value()} is not {right.value()}" }
+  claim if self is :incongruent(left, right, modulus) {
+    (a, b, m) = (left.value(), right.value(), modulus.value())
+    result == "{a} and {b} leave {a.floor_mod(m)} and {b.floor_mod(m)} mod {m}"
+  }
+
+  claim if self is :wrong_product(m, n, actual, factors) {
+    (a_m, a_n) = (factors.0.value(), factors.1.value())
+    result == "a({m * n}) = {actual.value()}, but a({m}) * a({n}) = {a_m} * {a_n} = {a_m * a_n}"
+  }
+
   match self {
     :unequal(left, right) => "{left} is not {right}"
     :incongruent(left, right, modulus) => "{left} and {right} leave {residue(left, modulus)} and {residue(right, modulus)} mod {modulus}"
@@ -159,6 +172,11 @@ pub fn Counterexample.describe(self) -> Text {
 }
 
 pub fn Verdict.describe(self) -> Text {
+  claim if self is :holds(through) { result.starts_with("holds through q^{through},") }
+  claim if self is :refuted(position, counterexample) {
+    result == "fails first at q^{position}: {counterexample.describe()}"
+  }
+
   match self {
     :unchecked => "not checked: too few terms are known"
     :holds(through) => "holds through q^{through}, not checked further"
