@@ -4,6 +4,8 @@
 // is unknown, and not 0, so each operation returns only the coefficients that can't depend on it.
 import big { Integer }
 
+part lemmas/quotients
+
 // The coefficient of q^n in the polynomial that the known terms make.
 pub spec fn term(series: [Integer], n: Int) -> Int {
   if 0 <= n < series.size { series[n].value() } else { 0 }
@@ -136,16 +138,64 @@ pub NoQuotient is Shown {
   }
 }
 
-// The known coefficients of a / b. If b starts at q^k, the quotient is known for k terms fewer.
-pub fn divide(a: [Integer], b: [Integer]) -> List<Integer> {
-  claim fails NoQuotient.zero_divisor == (leading_zeros(b) == b.size)
-  claim if succeeds {
-    result.size + leading_zeros(b) == min(a.size, b.size + leading_zeros(a) - leading_zeros(b))
+// How many coefficients of a / b are known. If b starts at q^k, that's k fewer than of a.
+pub spec fn known_in_quotient(a: [Integer], b: [Integer]) -> Int {
+  min(a.size, b.size + leading_zeros(a) - leading_zeros(b)) - leading_zeros(b)
+}
+
+// Whether quotient * b agrees with a below q^end.
+pub spec fn multiplies_back(quotient: [Integer], a: [Integer], b: [Integer], end: Int) -> Bool {
+  every n in 0..end { product_term(quotient, b, n) == term(a, n) }
+}
+
+// However the dividend and the divisor go on, the quotient's known coefficients stay as they are.
+pub proof fn quotient_ignores_unknown_terms(
+  a: [Integer],
+  b: [Integer],
+  longer_a: [Integer],
+  longer_b: [Integer],
+) {
+  require a.is_prefix_of(longer_a), b.is_prefix_of(longer_b)
+
+  claim if divide(a, b) returns shown and divide(longer_a, longer_b) returns fuller {
+    shown.is_prefix_of(fuller)
   }
 
-  // Multiplying back gives the dividend.
+  // A later term may show that the quotient isn't whole, but only where it was blank.
+  claim if divide(a, b) returns shown and divide(longer_a, longer_b) fails problem {
+    problem is :not_whole(position, _, _) and position >= shown.size
+  }
+
+  if divide(a, b) returns shown {
+    divisor_may_go_on(shown, a, b, longer_b)
+    prove leading_zeros(longer_b) == leading_zeros(b)
+    prove leading_zeros(longer_a) >= leading_zeros(a)
+    prove multiplies_back(shown, longer_a, longer_b, shown.size + leading_zeros(b))
+    if divide(longer_a, longer_b) returns fuller {
+      cancel_factor(shown, fuller, longer_b, leading_zeros(b), shown.size)
+      prove every i in 0..shown.size { shown[i] == fuller[i] } by {
+        shown[i].equals_by_value(fuller[i])
+      }
+    }
+  }
+}
+
+// The known coefficients of a / b.
+pub fn divide(a: [Integer], b: [Integer]) -> List<Integer> {
+  spec a_start = leading_zeros(a)
+  spec b_start = leading_zeros(b)
+
   claim if succeeds {
-    every n in 0..result.size + leading_zeros(b) { product_term(result, b, n) == a[n].value() }
+    result.size == known_in_quotient(a, b) and multiplies_back(result, a, b, result.size + b_start)
+  }
+
+  // It's refused for these reasons only.
+  claim fails NoQuotient.zero_divisor == (b_start == b.size)
+  claim fails NoQuotient.negative_power == (a_start < b_start < b.size and a_start < a.size)
+  claim fails NoQuotient.too_few_terms == (a_start < b_start < b.size and a_start == a.size)
+  claim if fails NoQuotient.not_whole(position, _, _) {
+    position < known_in_quotient(a, b)
+      and every whole: List<Integer> { not multiplies_back(whole, a, b, position + 1 + b_start) }
   }
 
   (shift, a_zeros) = (leading_zeros(b), leading_zeros(a))
@@ -166,7 +216,16 @@ pub fn divide(a: [Integer], b: [Integer]) -> List<Integer> {
 
     rest = a[n].sub(product_coefficient(quotient, quotient.size, b, b_end, n))
     step = rest.div_rem_floor(b[shift]) else panic("the divisor's first term isn't 0")
-    if not step.remainder.is_zero() { fail NoQuotient.not_whole(quotient.size, rest, b[shift]) }
+    if not step.remainder.is_zero() {
+      prove every whole: List<Integer> {
+        if multiplies_back(whole, a, b, n + 1) { false }
+      } by {
+        next_term_is_forced(whole, quotient, a, b, shift)
+        no_remainder(term(whole, quotient.size) - step.quotient.value(), b[shift].value())
+      }
+
+      fail NoQuotient.not_whole(quotient.size, rest, b[shift])
+    }
 
     prove every k in 0..n + 1 {
       product_term(quotient + [step.quotient], b, k)
