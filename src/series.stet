@@ -4,7 +4,7 @@
 // is unknown, and not 0, so each operation returns only the coefficients that can't depend on it.
 import big { Integer }
 
-part lemmas/quotients
+part lemmas/powers, lemmas/quotients
 
 // The coefficient of q^n in the polynomial that the known terms make.
 pub spec fn term(series: [Integer], n: Int) -> Int {
@@ -246,12 +246,72 @@ proof fn one_more_term(a: [Integer], next: Integer, b: [Integer], n: Int, count:
       + if count > a.size { next.value() * term(b, n - a.size) } else { 0 }
 }
 
+// The coefficient of q^n in a polynomial's power, which is base * base^(exponent - 1).
+pub spec fn power_term(base: [Integer], exponent: Int, n: Int) -> Int {
+  decreases exponent
+
+  if exponent <= 0 {
+    return if n == 0 { 1 } else { 0 }
+  }
+
+  range_list(0, base.size).sum(i => term(base, i) * power_term(base, exponent - 1, n - i))
+}
+
+// How many coefficients of a positive power are known. The base's first unknown term first counts
+// where it meets the first term of every other factor that may not be 0.
+pub spec fn known_in_power(base: [Integer], exponent: Int) -> Int {
+  base.size + (exponent - 1) * leading_zeros(base)
+}
+
+// However the base goes on, its power's known coefficients stay as they are.
+pub proof fn power_ignores_unknown_terms(
+  base: [Integer],
+  longer: [Integer],
+  exponent: Int,
+  n: Int,
+) {
+  require base.is_prefix_of(longer), exponent >= 0
+  require exponent == 0 or n < known_in_power(base, exponent)
+  decreases exponent
+
+  claim power_term(longer, exponent, n) == power_term(base, exponent, n)
+
+  if exponent > 0 {
+    spec zeros = leading_zeros(base)
+    prove every i in zeros..longer.size {
+      power_term(longer, exponent - 1, n - i) == power_term(base, exponent - 1, n - i)
+    } by {
+      power_ignores_unknown_terms(base, longer, exponent - 1, n - i)
+    }
+
+    prove every i in base.size..longer.size { power_term(base, exponent - 1, n - i) == 0 } by {
+      power_starts_late(base, zeros, exponent - 1, n - i)
+    }
+
+    sum_same(
+      range_list(0, longer.size),
+      i => term(longer, i) * power_term(longer, exponent - 1, n - i),
+      i => term(base, i) * power_term(base, exponent - 1, n - i),
+    )
+  }
+}
+
 // The known coefficients of base^exponent, up to `rows` of them. Anything to the power 0 is 1.
 pub fn power(base: [Integer], exponent: Size, rows: Size) -> List<Integer> {
+  claim result.size == if exponent == 0 { rows } else { min(known_in_power(base, exponent), rows) }
+  claim every n in 0..result.size { result[n].value() == power_term(base, exponent, n) }
+
   if exponent == 0 { return monomial(Integer.from_int(1), 0, rows) }
   half = power(base, exponent / 2, rows)
   square = multiply(half, half, rows)
-  if exponent % 2 == 0 { square } else { multiply(square, base, rows) }
+  proof product_of_powers(half, exponent / 2, half, exponent / 2, base)
+  proof zeros_of_power(half, base, exponent / 2)
+  if exponent % 2 == 0 { return square }
+
+  proof first_power(base)
+  proof product_of_powers(square, exponent - 1, base, 1, base)
+  proof zeros_of_power(square, base, exponent - 1)
+  multiply(square, base, rows)
 }
 
 pub type Step = Size where it >= 1

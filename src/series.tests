@@ -64,6 +64,13 @@ test "a power is a repeated product" (terms: List<i8>, exponent: SmallExponent) 
   expect power(base, exponent, 12) == product
 }
 
+test "leading zeros let a power be known further, however large its exponent" {
+  expect power(integers([0, 2, 1]), 3, 9) == integers([0, 0, 0, 8, 12])
+  expect power(integers([0, 2, 1]), 1 << 56, 3) == integers([0, 0, 0])
+  expect power(integers([-1, 1]), 1 << 56, 3) == integers([1, -(1 << 56)])
+  expect power([], 2, 3) == [] and power([], 0, 3) == integers([1, 0, 0])
+}
+
 test "putting q^3 for q spreads the known terms out" {
   expect stretch(integers([1, 2]), 3, 9) == integers([1, 0, 0, 2, 0, 0])
   expect stretch(integers([1, 2]), 3, 4) == integers([1, 0, 0, 2])
