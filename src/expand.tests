@@ -1,4 +1,7 @@
+import random
+import ./drawn
 import ./helpers { integers }
+import ./model
 
 fn expansion(text: Str, rows: Size) -> List<Integer> {
   coefficients(formula.parse(text), rows, Inputs())
@@ -27,6 +30,31 @@ test "classical identities hold" {
   ]
   for (left, right) in identities {
     expect expansion(left, 60).size == 60 and expansion(left, 60) == expansion(right, 60)
+  }
+}
+
+test "a sign, a step and a negative exponent each count" {
+  expect expansion("-q^2 + 1", 4) == integers([1, 0, -1, 0])
+  expect with_f("f(q^3)", [1, 2], 8) == integers([1, 0, 0, 2, 0, 0])
+  expect expansion("(1 - q)^-2", 4) == integers([1, 2, 3, 4])
+}
+
+test "a formula's text gives the coefficients, blanks or refusal that it means" (seed: u64) {
+  var rng = random.new(seed)
+  rows = drawn.between(edit rng, 1, 12)
+  var columns = Map<Text, model.Series>(), inputs = Inputs()
+  for name in ["f", "q2"] {
+    terms = integers(drawn.small_terms(edit rng, drawn.between(edit rng, 0, rows)))
+    (columns[name], inputs[name]) = (terms, Frozen.of(terms))
+  }
+
+  for _ in 0..20 {
+    source = drawn.expression(edit rng, columns.keys(), drawn.between(edit rng, 1, 3))
+    text = drawn.spelling(edit rng, source)
+    parsed = formula.parse(text)
+    found = "{coefficients(parsed, rows, inputs)}" catch problem { "{problem}" }
+    meant = "{source.meaning(rows, columns)}" catch undefined { undefined.reason }
+    expect "{text} = {found}" == "{text} = {meant}"
   }
 }
 

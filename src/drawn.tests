@@ -1,0 +1,98 @@
+// Draws formulas at random, and spells them as a user might.
+import big { Integer }
+import random { Rng }
+import ./model { Expression, Operation }
+
+pub fn between(edit rng: Rng, low: Int, high: Int) -> Int { low + rng.below(high - low + 1) }
+
+fn one_of(edit rng: Rng, choices: [Text]) -> Text { choices[rng.below(choices.size)] }
+
+// These are small, so that zeros at the start and whole quotients are common.
+pub fn small_terms(edit rng: Rng, count: Int) -> List<Int> {
+  var terms = List<Int>()
+  for _ in 0..count { terms.push(between(edit rng, -2, 2)) }
+  terms
+}
+
+// A formula that may use the columns in `names`.
+pub fn expression(edit rng: Rng, names: [Text], depth: Int) -> Expression {
+  if depth == 0 or rng.below(6) == 0 { return leaf(edit rng, names) }
+  inner = expression(edit rng, names, depth - 1)
+  match rng.below(10) {
+    0 => :negated(inner)
+    1 | 2 => :power(inner, between(edit rng, -3, 6))
+    3 => :extracted(inner, between(edit rng, 1, 3), between(edit rng, 0, 4))
+    4 => :deriv(inner)
+    else => :binary(inner, Operation.all[rng.below(4)], expression(edit rng, names, depth - 1))
+  }
+}
+
+fn leaf(edit rng: Rng, names: [Text]) -> Expression {
+  match rng.below(if names.is_empty() { 8 } else { 12 }) {
+    0 => :number(Integer.from_int(between(edit rng, 0, 12)))
+    1 => :number(Integer.from_int(3).pow(between(edit rng, 0, 50)))
+    2 => :q
+    3 => :guess(small_terms(edit rng, between(edit rng, 0, 10)))
+    4 => :sigma(between(edit rng, 0, 12), [1])
+    5 => :sigma(between(edit rng, 0, 3), small_terms(edit rng, between(edit rng, 1, 5)))
+    6 | 7 => {
+      a = between(edit rng, 1, 3)
+      :prod(if rng.below(2) == 0 { 1 } else { -1 }, a, between(edit rng, 1 - a, 2))
+    }
+    8 | 9 => :column(one_of(edit rng, names))
+    else => :stretched(one_of(edit rng, names), between(edit rng, 1, 5))
+  }
+}
+
+// From the loosest to the tightest.
+type Binding = sum | product | sign | power | index | atom
+
+// Writes the formula with the brackets that it needs, and seldom any more.
+pub fn spelling(edit rng: Rng, source: Expression) -> Text { operand(edit rng, source, :sum) }
+
+fn operand(edit rng: Rng, source: Expression, needed: Binding) -> Text {
+  (text, binding) = bare(edit rng, source)
+  if Int(binding) < Int(needed) or rng.below(12) == 0 { "({text})" } else { text }
+}
+
+fn bare(edit rng: Rng, source: Expression) -> (Text, Binding) {
+  match source {
+    :number(value) => ("{value}", :atom)
+    :q => ("q", :atom)
+    :column(name) => (name, :atom)
+    :stretched(name, 1) => (one_of(edit rng, ["{name}(q)", "{name}(q^1)"]), :atom)
+    :stretched(name, step) => ("{name}(q^{step})", :atom)
+    :guess(terms) => ("{terms}", :atom)
+    :sigma(exponent, weights) if weights == [1] => ("sigma({exponent})", :atom)
+    :sigma(exponent, weights) => ("sigma({exponent}, {weights})", :atom)
+    :prod(sign, a, b) => {
+      k = linear(edit rng, a, b)
+      ("prod(1 {if sign > 0 { "+" } else { "-" }} q^{if k == "n" { k } else { "({k})" }})", :atom)
+    }
+    :deriv(inner) => ("deriv({spelling(edit rng, inner)})", :atom)
+    :extracted(inner, a, b) =>
+      ("{operand(edit rng, inner, :atom)}[{linear(edit rng, a, b)}]", :index)
+    :power(base, exponent) => {
+      raised = one_of(edit rng, ["^{exponent}", "^({exponent})"])
+      (operand(edit rng, base, :index) + raised, :power)
+    }
+    :negated(inner) => ("-{operand(edit rng, inner, :power)}", :sign)
+    :binary(left, operation, right) => {
+      (symbol, binding, tighter): (Str, Binding, Binding) = match operation {
+        :plus => ("+", :sum, :product)
+        :minus => ("-", :sum, :product)
+        :times => ("*", :product, :sign)
+        :over => ("/", :product, :sign)
+      }
+
+      joint = one_of(edit rng, [symbol, " {symbol} "])
+      (operand(edit rng, left, binding) + joint + operand(edit rng, right, tighter), binding)
+    }
+  }
+}
+
+// a*n + b
+fn linear(edit rng: Rng, a: Int, b: Int) -> Text {
+  start = if a == 1 { "n" } else { one_of(edit rng, ["{a}n", "{a}*n"]) }
+  if b == 0 { start } else if b > 0 { "{start}+{b}" } else { "{start} - {-b}" }
+}
