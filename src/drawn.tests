@@ -1,7 +1,7 @@
-// Draws formulas at random, and spells them as a user might.
+// Draws formulas and sheets at random, and spells them as a user might.
 import big { Integer }
 import random { Rng }
-import ./model { Expression, Operation }
+import ./model { Expression, Operation, PlainSheet }
 
 pub fn between(edit rng: Rng, low: Int, high: Int) -> Int { low + rng.below(high - low + 1) }
 
@@ -95,4 +95,48 @@ fn bare(edit rng: Rng, source: Expression) -> (Text, Binding) {
 fn linear(edit rng: Rng, a: Int, b: Int) -> Text {
   start = if a == 1 { "n" } else { one_of(edit rng, ["{a}n", "{a}*n"]) }
   if b == 0 { start } else if b > 0 { "{start}+{b}" } else { "{start} - {-b}" }
+}
+
+// A sheet with up to 30 rows and 8 columns, and often more claims than the screen lists.
+pub fn sheet(edit rng: Rng) -> PlainSheet {
+  var plain = PlainSheet { rows: between(edit rng, 1, 30), columns: [], claims: [] }
+  var names = List<Text>()
+
+  // Some of these differ only in case, start alike or are words of a claim.
+  for name in ["f", "F", "f2", "mod", "is", "Delta", "g_1", "h"][..between(edit rng, 0, 8)] {
+    source: Expression = match rng.below(4) {
+      0 => :sigma(between(edit rng, 0, 25), [1])
+      1 if plain.columns.last() is some(last) => near_copy(edit rng, last.terms)
+      else => expression(edit rng, names, 2)
+    }
+
+    plain.add_column(name, source, spelling(edit rng, source))
+    names.push(name)
+    if source is :guess(_) and plain.columns.last_items(2) is [original, guess] {
+      plain.claims.push(model.agreement(guess, original, none))
+    }
+  }
+
+  for _ in 0..if names.is_empty() { 0 } else { between(edit rng, 0, 8) } {
+    index = rng.below(names.size)
+    other = if rng.below(3) == 0 { rng.below(names.size) } else { max(index - 1, 0) }
+    (f, g) = (plain.columns[index], plain.columns[other])
+    plain.claims.push(match rng.below(3) {
+      0 => model.multiplicative(f)
+      1 => model.agreement(f, g, none)
+      else => model.agreement(f, g, between(edit rng, 1, 7))
+    })
+  }
+
+  rng.shuffle(edit plain.columns)
+  rng.shuffle(edit plain.claims)
+  plain
+}
+
+// A guess with one wrong term, so that claims about it fail late, and not just at q^0.
+fn near_copy(edit rng: Rng, original: [Integer]) -> Expression {
+  var terms = List<Int>()
+  for term in original { terms.push(term.to_int() else break) }
+  if not terms.is_empty() { terms[rng.below(terms.size)] = between(edit rng, -9, 9) }
+  :guess(terms)
 }

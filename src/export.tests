@@ -1,3 +1,6 @@
+import big { Integer }
+import random
+import ./drawn
 import ./sheet { Sheet }
 
 test "the export has every digit, every blank and each first counterexample" {
@@ -37,4 +40,42 @@ test "the export has every digit, every blank and each first counterexample" {
     g = s mod 5,fails,2,2,at q^2: -3 and 1073741825 leave 2 and 0 mod 5
     """
   expect to_csv(Results.of(Sheet.parse(text))) == expected + "\n"
+}
+
+test "any sheet's export reads back with every cell and each first counterexample" (seed: u64) {
+  var rng = random.new(seed)
+  plain = drawn.sheet(edit rng)
+  exported = to_csv(Results.of(Sheet.parse(plain.text())))
+  parts = exported.split_text("\n\n").map(part => csv.rows(part, ','))
+  expect parts.size == 3
+
+  (cells, columns, claims) = (parts[0], parts[1], parts[2])
+  expect cells.size == plain.rows + 1
+  expect cells[0] == ["n"] + plain.columns.map(column => column.name)
+  for row in 0..plain.rows {
+    expect cells[row + 1] == ["{row}"] + plain.columns.map(column => column.cell(row))
+  }
+
+  expect columns.size == plain.columns.size + 1 and claims.size == plain.claims.size + 1
+  for index, column in plain.columns { expect columns[index + 1] == [column.line, column.status()] }
+  for index, listed in plain.claims {
+    expect claims[index + 1] == match listed.outcome {
+      :unchecked => [listed.line, "not checked", "", "", ""]
+      :holds(through) => [listed.line, "holds so far", "{through}", "", ""]
+      :refuted(at, words) => [listed.line, "fails", "{at}", "{at}", "at q^{at}: {words}"]
+    }
+  }
+}
+
+test "a long, wide sheet is exported to its last digit" {
+  columns = List.filled_by(40, k => "column s{k} = sigma({k})\n").join("")
+  text = "rows 1010\n{columns}column late = s39 + q^1009\nclaim late = s39"
+  lines = csv.rows(to_csv(Results.of(Sheet.parse(text))), ',')
+
+  // 1009 is prime, so it has two divisors.
+  sums = List.filled_by(40, k => Integer.from_int(1009).pow(k).add_int(1))
+  wrong = sums[39].add_int(1)
+  expect lines[1010] == ["1009"] + sums.map(sum => "{sum}") + ["{wrong}"]
+  expect lines[lines.size - 1]
+    == ["late = s39", "fails", "1009", "1009", "at q^1009: {wrong} is not {sums[39]}"]
 }

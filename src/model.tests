@@ -1,5 +1,5 @@
-// What a formula means, worked out slowly from README.md and NOTES.md. It shares no code with the
-// program, and has no formula for how far a result is known: blanks spread through the arithmetic.
+// What formulas and claims mean, worked out slowly from README.md and NOTES.md. It shares no code
+// with the program, and has no rule for how far a result is known: blanks spread through the sums.
 import big { Integer }
 
 pub type Expression =
@@ -143,4 +143,89 @@ pub fn Expression.meaning(self, rows: Int, columns: Map<Text, Series>) -> Series
       }
     }
   }
+}
+
+// The columns that it uses, in the order that they're written.
+fn Expression.names(self) -> List<Text> {
+  match self {
+    :column(name) | :stretched(name, _) => [name]
+    :number(_) | :q | :guess(_) | :sigma(_, _) | :prod(_, _, _) => []
+    :negated(inner) | :power(inner, _) | :extracted(inner, _, _) | :deriv(inner) => inner.names()
+    :binary(left, _, right) => left.names() + right.names()
+  }
+}
+
+// A sheet as it's typed, with all that should follow from it.
+pub data PlainSheet { rows: Int, columns: List<PlainColumn>, claims: List<PlainClaim> }
+pub data PlainColumn { name: Text, line: Text, terms: Series, problem: Text? }
+pub data PlainClaim { line: Text, subjects: List<Text>, outcome: Outcome }
+pub type Outcome = unchecked | holds(through: Int) | refuted(at: Int, words: Text)
+
+pub fn PlainSheet.text(self) -> Text {
+  columns = @columns.map(column => "column {column.line}\n").join("")
+  claims = @claims.map(each_claim => "claim {each_claim.line}\n").join("")
+  "rows {@rows}\n{columns}{claims}"
+}
+
+// Adds a column that uses only those before it. `text` is how `source` is spelled.
+pub fn PlainSheet.add_column(edit self, name: Str, source: Expression, text: Str) {
+  var column = PlainColumn { name, line: "{name} = {text}", terms: [], problem: none }
+  undefined = @columns.filter(other => other.problem is not none).map(other => other.name)
+  if source.names().first_where(used => undefined.has(used)) is some(used) {
+    column.problem = "it uses {used}, which is undefined"
+  } else {
+    others = Map.of(@columns, other => (other.name, other.terms))
+    { column.terms = source.meaning(@rows, others) } catch e { column.problem = e.reason }
+  }
+
+  @columns.push(column)
+}
+
+// It's empty if the cell is blank.
+pub fn PlainColumn.cell(self, row: Int) -> Text { @terms.get(row).map(term => "{term}") else "" }
+
+pub fn PlainColumn.status(self) -> Text {
+  if @problem is some(problem) { return "undefined: {problem}" }
+  if @terms.is_empty() { "no terms are known" } else { "known through q^{@terms.size - 1}" }
+}
+
+pub fn multiplicative(f: PlainColumn) -> PlainClaim {
+  outcome = first_failure(1, f.terms.size, at => {
+    a = f.terms
+    for m in 1..=at {
+      n = at / m
+      if m * n == at and m.gcd(n) == 1 and a[at] != a[m].mul(a[n]) {
+        return "a({at}) = {a[at]}, but a({m}) * a({n}) = {a[m]} * {a[n]} = {a[m].mul(a[n])}"
+      }
+    }
+
+    none
+  })
+
+  PlainClaim { line: "{f.name} is multiplicative", subjects: [f.name], outcome }
+}
+
+pub fn agreement(f: PlainColumn, g: PlainColumn, modulus: Int?) -> PlainClaim {
+  outcome = first_failure(0, min(f.terms.size, g.terms.size), at => {
+    (a, b) = (f.terms[at], g.terms[at])
+    m = modulus else return if a == b { none } else { "{a} is not {b}" }
+    (r, s) = (remainder(a, m), remainder(b, m))
+    if r == s { none } else { "{a} and {b} leave {r} and {s} mod {m}" }
+  })
+
+  ending = modulus.map(m => " mod {m}") else ""
+  PlainClaim { line: "{f.name} = {g.name}{ending}", subjects: [f.name, g.name], outcome }
+}
+
+fn remainder(value: Integer, modulus: Int) -> Integer {
+  signed = (value.div_rem_truncated(whole(modulus)) else panic("a modulus isn't 0")).remainder
+  if signed.sign() < 0 { signed.add_int(modulus) } else { signed }
+}
+
+fn first_failure(start: Int, end: Int, counterexample: fn(Int) -> Text?) -> Outcome {
+  for at in start..end {
+    if counterexample(at) is some(words) { return :refuted(at, words) }
+  }
+
+  if end > start { :holds(end - 1) } else { :unchecked }
 }
