@@ -1,7 +1,11 @@
 // A Session runs the view with no terminal.
+import random { Rng }
+import ./drawn
+import ./model { PlainSheet }
 import ./results { Results }
 import ./sheet { Sheet }
 
+const up = "\x1b[A"
 const down = "\x1b[B"
 const right = "\x1b[C"
 const left = "\x1b[D"
@@ -29,9 +33,10 @@ fn Screen.frame_after(edit self, keys: Str) -> tui.Frame {
 
 // Returns the screen's lines, with single spaces between their words.
 fn Screen.press(edit self, keys: Str) -> List<Text> {
-  frame = @frame_after(keys)
-  frame.text().lines().map(line => line.words().list().join(" "))
+  @frame_after(keys).text().lines().map(line => spaced(line))
 }
+
+fn spaced(line: Str) -> Text { line.words().list().join(" ") }
 
 test "each row is a power, and unknown coefficients are blank" {
   var screen = open(Sheet.parse("rows 4\ncolumn s = sigma(1)\ncolumn g = [7, -8]"))
@@ -131,7 +136,7 @@ test "a long list of claims scrolls" {
   var screen = open(Sheet.parse("column f = q"))
   for modulus in 2..=9 { _ = screen.press("cf mod {modulus}\r") }
   expect screen.press("").has("claims 4 to 8 of 8")
-  expect screen.press("\t{"\x1b[A".repeat(7)}").has("claims 1 to 5 of 8")
+  expect screen.press("\t{up.repeat(7)}").has("claims 1 to 5 of 8")
 }
 
 test "a guess is typed down its column, and its claim follows" {
@@ -188,4 +193,143 @@ test "whatever is pressed, the cursors stay on the sheet and undo leads back" (c
 
   while not screen.state.past.is_empty() { screen.state.undo() }
   expect screen.state.sheet.value == start
+}
+
+// Where the cursors should be, going by the keys alone.
+type Cursor { row: Int = 0, column: Int = 0, claim_index: Int = 0, is_in_claims: Bool = false }
+
+// Makes a move at random, and returns its keys.
+fn Cursor.wander(edit self, edit rng: Rng, plain: PlainSheet) -> Text {
+  if rng.below(6) == 0 {
+    @is_in_claims = not @is_in_claims
+    return "\t"
+  }
+
+  if @is_in_claims { @wander_in_claims(edit rng, plain) } else { @wander_in_table(edit rng, plain) }
+}
+
+fn Cursor.wander_in_table(edit self, edit rng: Rng, plain: PlainSheet) -> Text {
+  (steps, target) = (drawn.between(edit rng, 1, 4), rng.below(plain.rows))
+  moves: List<(Text, Int, Int)> = [
+    (up.repeat(steps), @row - steps, @column),
+    (down.repeat(steps), @row + steps, @column),
+    (left.repeat(steps), @row, @column - steps),
+    (right.repeat(steps), @row, @column + steps),
+    ("\x1b[5~", @row - 10, @column),
+    ("\x1b[6~", @row + 10, @column),
+    ("\x1b[H", 0, @column),
+    (end, plain.rows - 1, @column),
+    ("g{target}\r", target, @column),
+  ]
+  (keys, row, column) = moves[rng.below(moves.size)]
+  @row = row.clamp(0, plain.rows - 1)
+  @column = column.clamp(0, plain.columns.size - 1)
+  keys
+}
+
+fn Cursor.wander_in_claims(edit self, edit rng: Rng, plain: PlainSheet) -> Text {
+  if rng.below(4) == 0 and plain.claims.get(@claim_index) is some(selected) {
+    @row = match selected.outcome {
+      :unchecked => 0
+      :holds(at) | :refuted(at, _) => at
+    }
+
+    @column = plain.columns.find_where(column => column.name == selected.subjects[0])
+      else panic("a claim is about columns")
+    @is_in_claims = false
+    return "\r"
+  }
+
+  steps = drawn.between(edit rng, -3, 6)
+  @claim_index = (@claim_index + steps).clamp(0, max(plain.claims.size - 1, 0))
+  (if steps < 0 { up } else { down }).repeat(steps.abs())
+}
+
+// Whether it's the whole text, or has … in place of a part of it.
+fn stands_for(shown: Str, full: Str) -> Bool {
+  (start, some(rest)) = shown.cut_text("…") else return shown == full
+  full.starts_with(start) and full.ends_with(rest) and start.size + rest.size < full.size
+}
+
+// The word whose last character is at this place in the line, or "" if that's a space.
+fn word_ending_at(line: Str, last: Int) -> Text {
+  chars = line.char_list()
+  var word = ""
+  for at in reverse 0..=last {
+    if chars.get(at) is none | some(' ') | some('✗') { break }
+    word = "{chars[at]}{word}"
+  }
+
+  word
+}
+
+// Reads the table as a user would: a figure belongs to the heading above it and the number beside
+// it.
+fn expect_table(lines: [Str], plain: PlainSheet, cursor: Cursor) {
+  // Each heading, with where it ends, since a column is aligned to the right.
+  chars = lines[0].char_list()
+  var headings = List<(Text, Int)>()
+  for at in 0..chars.size {
+    word = word_ending_at(lines[0], at)
+    if chars.get(at + 1) is none | some(' ') and word is not "" | "n" | "‹" | "›" {
+      headings.push((word, at))
+    }
+  }
+
+  first = plain.columns.find_where(column => column.name == headings[0].0)
+    else panic("no column is named {headings[0].0}")
+  expect first <= cursor.column < first + headings.size
+  expect lines[0].contains("‹") == (first > 0)
+  expect lines[0].contains("›") == (first + headings.size < plain.columns.size)
+
+  rows = lines[1..].filter(line => not line.is_blank())
+  top = rows[0].cut_text("│").0.trim().to_int() else panic("a row has no number")
+  expect rows.size == min(plain.rows, lines.size - 1)
+  expect top <= cursor.row < top + rows.size and top + rows.size <= plain.rows
+  for offset, line in rows {
+    row = top + offset
+    expect line.trim().starts_with("{row} │")
+    for index, (heading, last) in headings {
+      column = plain.columns[first + index]
+      expect heading == column.name
+      expect stands_for(word_ending_at(line, last), column.cell(row))
+      is_counterexample = plain.claims.any(
+        listed => listed.outcome is :refuted(at, _)
+          and at == row
+          and listed.subjects.has(column.name)
+      )
+      expect (line.char_list().get(last + 1) == '✗') == is_counterexample
+    }
+  }
+}
+
+fn cell_in_words(plain: PlainSheet, cursor: Cursor) -> Text {
+  column = plain.columns[cursor.column]
+  "q^{cursor.row}: {if cursor.row < column.terms.size { column.cell(cursor.row) } else { "blank" }}"
+}
+
+fn expect_selection(lines: [Str], plain: PlainSheet, cursor: Cursor) {
+  column = plain.columns[cursor.column]
+  cell = if column.problem is none { " {cell_in_words(plain, cursor)}" } else { "" }
+  expect stands_for(spaced(lines[0]), column.line)
+  expect stands_for(spaced(lines[1]), column.status() + cell)
+}
+
+test "wherever the cursor goes, each figure is under its own column and power" (seed: u64) {
+  var rng = random.new(seed), cursor = Cursor {}
+  plain = drawn.sheet(edit rng)
+  if plain.columns.is_empty() { return }
+  size = (drawn.between(edit rng, 30, 120), drawn.between(edit rng, 15, 30))
+  var screen = open(Sheet.parse(plain.text()), size)
+  for _ in 0..12 {
+    frame = screen.frame_after(cursor.wander(edit rng, plain))
+    text = frame.text()
+    panes = text.lines().split_where(line => line.starts_with("──"))
+    expect_table(panes[0], plain, cursor)
+    expect_selection(panes[1], plain, cursor)
+    if not cursor.is_in_claims {
+      highlighted = ui.highlighted_text(frame)
+      expect stands_for(highlighted.trim(), plain.columns[cursor.column].cell(cursor.row))
+    }
+  }
 }
