@@ -1,7 +1,7 @@
 // A Session runs the view with no terminal.
 import random { Rng }
 import ./drawn
-import ./model { PlainSheet }
+import ./model { Outcome, PlainSheet }
 import ./results { Results }
 import ./sheet { Sheet }
 
@@ -122,6 +122,11 @@ test "Enter on a claim goes to its counterexample" {
   var screen = open(Sheet.example())
   expect screen.press("\t{down.repeat(9)}\r").has("known through q^4 q^4: 576")
   expect ui.highlighted_text(screen.frame_after("")).trim() == "576"
+}
+
+test "Enter on a claim that holds goes to the last power that was checked" {
+  var screen = open(Sheet.parse("column f = q\ncolumn g = [0, 1, 0]\nclaim g = f"))
+  expect screen.press("\t\r").has("known through q^2 q^2: 0")
 }
 
 test "a claim can be edited and deleted" {
@@ -331,5 +336,70 @@ test "wherever the cursor goes, each figure is under its own column and power" (
       highlighted = ui.highlighted_text(frame)
       expect stands_for(highlighted.trim(), plain.columns[cursor.column].cell(cursor.row))
     }
+  }
+}
+
+fn mark_and_words(outcome: Outcome) -> (Text, Text) {
+  match outcome {
+    :unchecked => ("?", "not checked: too few terms are known")
+    :holds(through) => ("✓", "holds through q^{through}, not checked further")
+    :refuted(at, words) => ("✗", "fails first at q^{at}: {words}")
+  }
+}
+
+test "however the list is scrolled, each claim has its own verdict" (seed: u64) {
+  var rng = random.new(seed), cursor = Cursor {}
+  plain = drawn.sheet(edit rng)
+  if plain.claims.is_empty() { return }
+  var screen = open(Sheet.parse(plain.text()), (drawn.between(edit rng, 40, 120), 24))
+  count = min(plain.claims.size, 5)
+  for _ in 0..12 {
+    keys = if cursor.is_in_claims { "" } else { "\t" }
+    cursor.is_in_claims = true
+    frame = screen.frame_after(keys + cursor.wander_in_claims(edit rng, plain))
+    text = frame.text()
+    lines = text.lines().split_where(line => line.starts_with("──"))[2].map(line => spaced(line))
+    var first = 0
+    if count < plain.claims.size {
+      first = (lines[count].words().get(1)?.to_int() else panic("it gives no range")) - 1
+      expect lines[count] == "claims {first + 1} to {first + count} of {plain.claims.size}"
+    }
+
+    expect first <= cursor.claim_index < first + count
+    for offset, listed in plain.claims[first..first + count] {
+      (mark, words) = mark_and_words(listed.outcome)
+      expect stands_for(lines[offset], "{mark} {listed.line} {words}")
+    }
+
+    if cursor.is_in_claims {
+      expect ui.highlighted_text(frame).trim() == plain.claims[cursor.claim_index].line
+    }
+  }
+}
+
+// What's inside the dialog, without spaces, since a line may be wrapped anywhere.
+fn dialog_text(frame: tui.Frame) -> Text {
+  text = frame.text()
+  inside = text.lines().split_where(line => line.contains("╭") or line.contains("╰"))[1]
+  inside.filter_map(line => line.split_text("│").list().reversed().get(1)).join("").replace(" ", "")
+}
+
+test "v shows the cell or the claim that's selected" (seed: u64) {
+  var rng = random.new(seed), cursor = Cursor {}
+  plain = drawn.sheet(edit rng)
+  if plain.columns.is_empty() { return }
+  var screen = open(Sheet.parse(plain.text()), (80, 40))
+  for _ in 0..4 {
+    shown = dialog_text(screen.frame_after(cursor.wander_in_table(edit rng, plain) + "v"))
+    column = plain.columns[cursor.column]
+    expect shown == (column.line + column.status() + cell_in_words(plain, cursor)).replace(" ", "")
+    _ = screen.frame_after("v")
+  }
+
+  _ = screen.frame_after("\t")
+  for listed in plain.claims {
+    expect dialog_text(screen.frame_after("v"))
+      == (listed.line + mark_and_words(listed.outcome).1).replace(" ", "")
+    _ = screen.frame_after("v{down}")
   }
 }
