@@ -24,25 +24,27 @@ pub type Pane = grid | claims
 pub type Notice = news(Text) | refusal(Text)
 
 // The large values are Frozen because the state is copied for every key.
-pub data App {
-  sheet: Frozen<Sheet>,
+pub type App {
+  pub readonly sheet: Frozen<Sheet>,
   // The sheet before each change, for undo.
-  past: List<Frozen<Sheet>> = [],
-  // These may be of an earlier sheet. Show only `current_results`.
+  pub readonly past: List<Frozen<Sheet>> = [],
+  // These may be of an earlier sheet. They're private, so only `current_results` can be shown.
   latest: Frozen<Results>? = none,
   // Why the sheet as it is now couldn't be worked out, if it couldn't.
-  stop_reason: Text? = none,
-  row: Size = 0,
-  column: Size = 0,
-  claim_index: Size = 0,
-  pane: Pane = :grid,
-  mode: Mode = :browsing,
-  export_request: ExportRequest? = none,
+  pub stop_reason: Text? = none,
+  pub readonly row: Size = 0,
+  pub readonly column: Size = 0,
+  pub readonly claim_index: Size = 0,
+  pub pane: Pane = :grid,
+  pub mode: Mode = :browsing,
+  pub export_request: ExportRequest? = none,
   // It's shown until the next key.
-  notice: Notice? = none,
+  pub notice: Notice? = none,
 }
 
 pub fn App.new(take start: Sheet) -> App { App { sheet: Frozen.of(start) } }
+
+pub fn App.receive(edit self, found: Frozen<Results>) { @latest = found }
 
 // Returns none until the sheet has been worked out as it is now.
 pub fn App.current_results(self) -> Frozen<Results>? {

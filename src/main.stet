@@ -35,7 +35,7 @@ type State { app: App, file: SheetFile, has_exported: Bool = false }
 fn step(edit state: State, path: Path, export_path: Path) {
   state.file.save_if_changed(path, state.app.sheet)
   outcome = calculator.outcome(state.app.sheet)
-  if outcome is some(:finished(found)) { state.app.latest = found }
+  if outcome is some(:finished(found)) { state.app.receive(found) }
   state.app.stop_reason = if outcome is some(:stopped(reason)) { reason } else { none }
 
   if state.app.export_request.take() is some(request) {

@@ -13,18 +13,19 @@ const escape = "\x1b"
 const clear_line = "\x15"
 const end = "\x1b[F"
 
-type Screen { state: App, session: ui.Session }
+type Screen { state: App, session: ui.Session, is_slow: Bool = false }
 
 fn open(take start: Sheet, size: (Int, Int) = (80, 24)) -> Screen {
   Screen { state: App.new(start), session: ui.Session.new(size) }
 }
 
-// Types the keys, and returns the frame after them. The sheet is worked out at once.
+// Types the keys, and returns the frame after them. The sheet is worked out at once, unless
+// `is_slow` is set.
 fn Screen.frame_after(edit self, keys: Str) -> tui.Frame {
   @session.send_keys(keys)
   @session.render((edit provider) => with ui.View = edit provider {
-    if @state.current_results() is none {
-      @state.latest = Frozen.of(Results.of(@state.sheet.value))
+    if @state.current_results() is none and not @is_slow {
+      @state.receive(Frozen.of(Results.of(@state.sheet.value)))
     }
 
     show(edit @state)
@@ -83,6 +84,23 @@ test "editing a column changes those that use it" {
   expect screen.press("e + q\r")[2] == "1 │ 2 4"
   expect screen.press("u")[2] == "1 │ 1 2"
   expect screen.press("u").has("Not done: there's nothing to undo")
+}
+
+test "until an edit is worked out, nothing from before it is shown" {
+  var screen = open(Sheet.parse("rows 2\ncolumn f = 7*q\ncolumn g = [0, 9]\nclaim f = g"))
+  expect screen.press("").has("✗ f = g fails first at q^1: 7 is not 9")
+  screen.is_slow = true
+  lines = screen.press("e + 2*q\r")
+  working = "Working out 2 rows… You can go on editing, or undo (u)."
+  expect lines[1..3] == ["0 │ . .", "1 │ . ."]
+  expect lines.has(working) and lines.has("? f = g not checked yet")
+  expect dialog_text(screen.frame_after("v")) == working.replace(" ", "")
+
+  // Enter doesn't go to the old counterexample.
+  _ = screen.press("v\t\r")
+  expect screen.state.row == 0 and screen.state.pane is :claims
+  screen.is_slow = false
+  expect screen.press("").has("✓ f = g holds through q^1, not checked further")
 }
 
 test "a line that's refused stays to be corrected, and Esc drops it" {
