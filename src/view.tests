@@ -155,6 +155,36 @@ test "a claim can be edited and deleted" {
   expect screen.press("dde\r").has("No claims yet. Press m or c on a column.")
 }
 
+test "an edit changes what's selected, and nothing else" {
+  at = each(0..3)
+  before = List.filled_by(3, i => "column g{i} = [{i}, 1, 2]")
+    + ["column f = q"]
+    + List.filled_by(3, i => "claim f = f mod {i + 2}")
+  (to_column, to_claim) = (right.repeat(at), "\t" + down.repeat(at))
+
+  // The keys, the line that they change, and what takes its place.
+  edits: List<(Text, Int, List<Text>)> = [
+    ("{to_column}e + q\r", at, ["column g{at} = [{at}, 1, 2] + q"]),
+    ("{to_column}d", at, []),
+    ("{to_column}ah = 5\r", at, [before[at], "column h = 5"]),
+    ("{to_column}{down}-7\r", at, ["column g{at} = [{at}, -7, 2]"]),
+    ("{to_column}g3\r7\r", at, ["column g{at} = [{at}, 1, 2, 7]"]),
+    ("{to_column}\x7f", at, ["column g{at} = [{at}, 1]"]),
+    ("{to_column}m", 6, [before[6], "claim g{at} is multiplicative"]),
+    ("{to_column}cf\r", 6, [before[6], "claim g{at} = f"]),
+    ("{to_claim}e0\r", 4 + at, ["claim f = f mod {at + 2}0"]),
+    ("{to_claim}d", 4 + at, []),
+  ]
+  (keys, line, replacement) = edits[each(0..edits.size)]
+  start = Sheet.parse(before.join("\n"))
+  var screen = open(start)
+  _ = screen.press(keys)
+  after = (before[..line] + replacement + before[line + 1..]).join("\n")
+  expect screen.state.sheet.value.text() == "rows 100\n{after}\n"
+  _ = screen.press("u")
+  expect screen.state.sheet.value == start
+}
+
 test "a long list of claims scrolls" {
   var screen = open(Sheet.parse("column f = q"))
   for modulus in 2..=9 { _ = screen.press("cf mod {modulus}\r") }
