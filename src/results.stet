@@ -11,6 +11,9 @@ pub type Expansion {
   decimals: Frozen<List<Text>>,
   pub readonly problem: Text? = none,
 }
+  claim @decimals.value.size == @terms.value.size
+  claim every n, term in @terms.value { @decimals.value[n] == signed_decimal(term.value()) }
+  claim @problem is none or @terms.value.size == 0
 
 // It keeps its sheet, so that figures can't be shown under another sheet's headings.
 pub type Results {
@@ -81,7 +84,12 @@ fn verdict(checked: Claim, done: Map<Text, Expansion>) -> Verdict {
 }
 
 // Every digit of the coefficient of q^row, or none if it's blank.
-pub fn Expansion.digits(self, row: Size) -> Text? { @decimals.value.get(row) }
+pub fn Expansion.digits(self, row: Size) -> Text? {
+  claim (result is none) == (row >= @terms.value.size)
+  claim if result is some(text) { text == signed_decimal(@terms.value[row].value()) }
+
+  @decimals.value.get(row)
+}
 
 pub fn Expansion.summary(self) -> Text {
   if @problem is some(problem) { return "undefined: {problem}" }
