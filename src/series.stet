@@ -168,9 +168,6 @@ pub proof fn quotient_ignores_unknown_terms(
 
   if divide(a, b) returns shown {
     divisor_may_go_on(shown, a, b, longer_b)
-    prove leading_zeros(longer_b) == leading_zeros(b)
-    prove leading_zeros(longer_a) >= leading_zeros(a)
-    prove multiplies_back(shown, longer_a, longer_b, shown.size + leading_zeros(b))
     if divide(longer_a, longer_b) returns fuller {
       cancel_factor(shown, fuller, longer_b, leading_zeros(b), shown.size)
       prove every i in 0..shown.size { shown[i] == fuller[i] } by {
@@ -310,7 +307,6 @@ pub fn power(base: [Integer], exponent: Size, rows: Size) -> List<Integer> {
 
   proof first_power(base)
   proof product_of_powers(square, exponent - 1, base, 1, base)
-  proof zeros_of_power(square, base, exponent - 1)
   multiply(square, base, rows)
 }
 

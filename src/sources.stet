@@ -97,13 +97,14 @@ pub fn infinite_product(sign: Sign, exponents: Progression, rows: Size) -> List<
     invariant terms.size == rows
       and 0 <= count <= rows
       and k == exponents.first + count * exponents.step
+
+    // The terms are those of the product of the factors so far.
     invariant every n in 0..rows {
       terms[n].value() == partial_product_term(sign, exponents, count, n)
     }
 
     // Going down, terms[n - k] doesn't yet include this factor.
     for n in reverse k..rows {
-      invariant terms.size == rows
       invariant every i in 0..rows {
         terms[i].value()
           == partial_product_term(sign, exponents, if i < n { count } else { count + 1 }, i)

@@ -109,24 +109,7 @@ proof fn product_of_powers(a: [Integer], j: Int, b: [Integer], k: Int, base: [In
     product_term(a, b, n) == power_term(base, j + k, n)
   } by {
     exponents_add(base, j, k, n, n + 1)
-    same_convolution(a, j, b, k, base, n, n + 1)
   }
-}
-
-proof fn same_convolution(
-  a: [Integer],
-  j: Int,
-  b: [Integer],
-  k: Int,
-  base: [Integer],
-  n: Int,
-  count: Int,
-) {
-  require is_power(a, base, j), is_power(b, base, k), count <= n + 1, n < known_in_product(a, b)
-
-  claim convolution(a, b, n, count) == powers_convolution(base, j, k, n, count)
-
-  if count > 0 { same_convolution(a, j, b, k, base, n, count - 1) }
 }
 
 proof fn first_power(base: [Integer]) {
