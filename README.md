@@ -66,28 +66,52 @@ written. Spreadsheets round numbers of more than 15 digits, so import those colu
 ## What's proved
 For series of any length and integers of any size:
 - **The checks.** A claim is said to hold exactly as far as its coefficients are known, and it's true
-  that far. A failure is a real counterexample, and no earlier position has one.
-- **The arithmetic.** Divisor sums, sums, negation, products of two series, `f(q^k)`, `f[an+b]` and
-  `deriv` have exactly the coefficients that their definitions give, and stop where the known terms
-  run out. No unknown term of a factor could change a coefficient that's given for a product.
+  that far. A failure is a real counterexample, and no earlier position has one. The coefficients,
+  remainders and product that its wording quotes are the exact ones.
+- **The arithmetic.** Divisor sums, infinite products, sums, negation, products of two series, powers
+  of 0 or more, `f(q^k)`, `f[an+b]` and `deriv` have exactly the coefficients that their definitions
+  give, and stop where the known terms run out. The factors that an infinite product leaves out
+  couldn't change a coefficient that's given.
 - **Division.** A quotient that's given, multiplied by the divisor, agrees with the dividend for as
-  many terms as it has.
+  many terms as it has. One is refused only for the reasons in NOTES.md, and if it's refused as not
+  whole, no series with whole coefficients would do.
+- **Unknown terms.** However its operands go on, no coefficient that's given for a product, a quotient
+  or a power could change. A later term may show that a quotient isn't whole, but only at a position
+  that was blank.
+- **Digits and old results.** The digits that a column keeps for a cell are its coefficient's, and an
+  unknown coefficient has none. The interface hands the screen and the export only results that
+  are labeled with the current sheet. That the columns reused in them are up to date is only tested.
+
+Each proof is about one operation. So for `Delta = q*prod(1 - q^n)^24`, the infinite product, its 24th
+power and the product with q are each proved, and it's only tested that the formula is read as those
+three steps. The proofs rely on the claims of Stet's library of big integers, and say nothing about a
+calculation that runs out of memory.
 
 ## What's only tested
-- Infinite products and powers, against published coefficients, classical identities and plain
-  versions.
-- When a quotient is refused, and that more terms or rows never change a coefficient that a whole
-  formula gave.
-- Reading formulas, passing the right columns to the arithmetic and the checks, and the wording of
-  verdicts.
-- The screen, the keys, undo, background work, saving and the export, and that they never use an
-  earlier version of the sheet.
+Drawn formulas and sheets are compared with a slow model that shares no code with the program:
+- **Formulas** of every kind, from their text to their coefficients, blanks or refusal. That covers
+  reading them, negative powers, and passing the right columns to the arithmetic and the checks.
+- **The export,** which is read back for every cell, definition and first counterexample.
+- **The screen,** which is read back as the cursor moves, at several sizes: each figure's row and
+  column, the marks on counterexamples, each claim's verdict, and what `v` shows.
+
+Other tests cover:
+- Published coefficients and classical identities.
+- That more terms or rows never change a coefficient that a whole formula gave, and that a product's
+  first blank really does depend on an unknown term.
+- That reusing columns after an edit gives what starting afresh does, and background work.
+- The keys and undo, and that an edit changes only what's selected.
+- Saving, with a failing disk, a power cut or a second copy of the program.
+
+A sheet's names are checked at run time, on loading and at each change: that they differ, that each
+one used is a column's, and that no definition is circular.
 
 ## The code
 | In src/ | What it has |
 |-|-|
-| series, sources, checks | The mathematics, with its proofs |
+| series, sources, checks, lemmas/ | The mathematics, with its proofs |
 | formula, expand | Reading a formula, and turning it into coefficients |
 | sheet, results | What was typed, and what follows from it |
 | app, view, grid | The state of the interface, the screen and its keys |
 | calculator, sheet_file, export, main | Background work, the two files, and starting up |
+| model.tests, drawn.tests | The slow model, and the random formulas and sheets that it's tried on |
