@@ -124,6 +124,17 @@ test "an export asks before it replaces a file, and says if it fails" with scena
   })
 }
 
+test "an export asks again if its file has changed since the last one" with scenarios {
+  scenarios.run(main, autostart: false, () => {
+    program = launch("")
+    press(program, "x", "Exported to coefficients.csv")
+    write_file("coefficients.csv", "the table, with my notes")
+    press(program, "x", "Replace it?")
+    expect exit_code_after(program, "nq") == 0
+    expect read_file("coefficients.csv") == "the table, with my notes"
+  })
+}
+
 test "an export never replaces the sheet" with scenarios {
   scenarios.run(main, autostart: false, () => {
     program = launch("a.txt --export a.txt")
