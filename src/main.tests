@@ -1,8 +1,8 @@
 // These tests run the real main on a simulated machine, so waiting takes no time.
 import extra/tui
 import server/scenarios {
-  HostProcess, becomes_true, power_loss, read_file, run_command, set_disk_fault, start_command,
-  write_file,
+  HostProcess, becomes_true, power_loss, read_file, remove_file, run_command, set_disk_fault,
+  start_command, wait, write_file,
 }
 
 fn screen(program: HostProcess) -> Text {
@@ -132,6 +132,62 @@ test "an export asks again if its file has changed since the last one" with scen
     press(program, "x", "Replace it?")
     expect exit_code_after(program, "nq") == 0
     expect read_file("coefficients.csv") == "the table, with my notes"
+  })
+}
+
+type ExportStep = export(agrees: Bool) | export_to_full_disk | add_column | overwrite | remove
+
+test "an export asks exactly when its file holds something that this run didn't write" (
+  steps: List<ExportStep>,
+) with scenarios {
+  scenarios.run(main, autostart: false, () => {
+    program = launch("--empty --export out.csv")
+    var ours: Text? = none, heading = "n"
+    for index, step in steps.first_items(8) {
+      before = read_file("out.csv")
+      is_theirs = before is not none and before != ours
+      match step {
+        :export(agrees) => {
+          press(program, "x", if is_theirs { "Replace it?" } else { "Exported to" })
+          if is_theirs {
+            expect read_file("out.csv") == before
+            press(
+              program,
+              if agrees { "y" } else { "n?" },
+              if agrees { "Exported" } else { "KEYS" },
+            )
+          }
+
+          if agrees or not is_theirs {
+            ours = read_file("out.csv")
+            expect ours is some(text) and text.starts_with("{heading}\n")
+          } else {
+            press(program, "?", "? help")
+            expect read_file("out.csv") == before
+          }
+        }
+        // Agreeing to an export that then fails isn't agreeing to the next.
+        :export_to_full_disk => {
+          set_disk_fault(:full)
+          press(program, if is_theirs { "xy" } else { "x" }, "can't export")
+          set_disk_fault(:ok)
+          expect read_file("out.csv") == before
+        }
+        :add_column => {
+          press(program, "ac{index} = q\r", "known through")
+          heading += ",c{index}"
+        }
+        // The size stays the same, as when one digit is corrected.
+        :overwrite => write_file("out.csv", "#".repeat(before?.size else 1))
+        :remove => if before is not none { remove_file("out.csv") }
+      }
+
+      // An arrow clears the notice, so that the next step can't take it for its own.
+      press(program, "\x1b[C", "? help")
+      wait(1s)
+    }
+
+    expect exit_code_after(program, "q") == 0
   })
 }
 
