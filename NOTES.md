@@ -42,5 +42,6 @@
 - If something else changes the sheet's file, it's not overwritten. While the sheet is unsaved for
   any reason, the top line says so, and if it's still unsaved at the end, it's printed and the exit
   code is 1.
-- An export asks before it first replaces an existing file, and never replaces the sheet's own.
+- An export asks before it replaces a file, unless this run exported that file and it hasn't changed
+  since. It never replaces the sheet's own.
 - Undo goes back as far as the start of this run.

@@ -27,8 +27,12 @@ Options is cli.Cli { sheet as "SHEET" }
 // How long the program has to finish after a signal such as SIGTERM.
 const time_to_stop = 5s
 
-// Once this run has written the export, it's replaced without asking.
-type State { app: App, file: SheetFile, has_exported: Bool = false }
+type State {
+  app: App,
+  file: SheetFile,
+  // The export's file as this run left it. While it stays so, it's replaced without asking.
+  last_export: io.Stat? = none,
+}
 
 // One pass of the interface. It does what the last key called for, and then runs the view. The view
 // has to come last, since a result that arrives in the background gets only one pass to be drawn.
@@ -56,14 +60,18 @@ fn export_table(edit state: State, request: ExportRequest, path: Path, export_pa
     return state.app.refuse("the export would replace the sheet itself")
   }
 
-  if request is :if_free and not state.has_exported and io.exists(export_path) {
+  if request is :if_free and io.exists(export_path) and not is_our_export(state, export_path) {
     state.app.mode = :confirming_export
     return
   }
 
   io.save(export_path, export.to_csv(found.value))
-  state.has_exported = true
+  state.last_export = io.stat(export_path)
   state.app.notice = :news("Exported to {export_path.display()}")
+}
+
+fn is_our_export(state: State, export_path: Path) -> Bool {
+  state.last_export is not none and io.stat(export_path) == state.last_export
 }
 
 // Takes over the terminal, runs the view until it ends, and then puts the terminal back.
