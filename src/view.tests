@@ -202,6 +202,14 @@ test "a guess is typed down its column, and its claim follows" {
   expect screen.press("\x7f\x7f").has("g = []")
 }
 
+test "typing a guess past the last row doesn't lose a term unannounced" {
+  var screen = open(Sheet.parse("rows 3\ncolumn g = []"))
+  expect screen.press("1\r2\r3\r").has("That's the last row. Press r for more.")
+  expect screen.press("4\r")
+    .has("Replaced the guess at q^2. That's the last row. Press r for more.")
+  expect screen.press("ur4\r{down}4\r").has("g = [1, 2, 3, 4]")
+}
+
 test "a term can be typed only where a guess can take it" {
   var screen = open(Sheet.parse("column g = [1]\ncolumn f = q"))
   expect screen.press("{down}{down}5").has("Not done: a guess has no gaps, so type q^1 first")
