@@ -1,4 +1,5 @@
 // A Session runs the view with no terminal.
+import big { Integer }
 import random { Rng }
 import ./drawn
 import ./model { Outcome, PlainSheet }
@@ -208,6 +209,36 @@ test "typing a guess past the last row doesn't lose a term unannounced" {
   expect screen.press("4\r")
     .has("Replaced the guess at q^2. That's the last row. Press r for more.")
   expect screen.press("ur4\r{down}4\r").has("g = [1, 2, 3, 4]")
+}
+
+type GuessKeys = type_term(i8) | erase | go_up | go_down
+
+test "no term leaves a guess, and Enter never stays put, without the screen saying so" (
+  steps: List<GuessKeys>,
+) {
+  var screen = open(Sheet.parse("rows 3\ncolumn g = {each("[]", "[5, 6]", "[5, 6, 7, 8]")}"))
+  for step in steps.first_items(20) {
+    (before, row) = (screen.guess(), screen.state.row)
+    if step is :type_term(_) and row > before.size { continue }  // Refusing a gap is tested below.
+    lines = screen.press(match step {
+      :type_term(term) => "{term}\r"
+      :erase => "\x7f"
+      :go_up => up
+      :go_down => down
+    })
+
+    (after, message) = (screen.guess(), lines[lines.size - 1])
+    for power, term in before {
+      expect message.contains("at q^{power}.") == (after.get(power) != term)
+    }
+
+    expect message.contains("last row") == (step is :type_term(_) and screen.state.row == row)
+  }
+}
+
+fn Screen.guess(self) -> List<Integer> {
+  :guess(terms) = @state.sheet.columns[0].formula else panic("the first column is a guess")
+  terms
 }
 
 test "a term can be typed only where a guess can take it" {
