@@ -25,6 +25,8 @@
   Known zeros at the start of a factor do count: `q*g` is known one row further than `g`.
 - Nothing is worked out beyond the last row, so `f/q` has a blank last row. A guess's terms beyond the
   last row are kept, but not used.
+- Typing over a term of a guess says that it was replaced. On the last row, Enter says that it can't
+  move down.
 - A column is undefined, and wholly blank, if a quotient in it has a known coefficient that isn't
   whole, may have a negative power of q, or has a divisor with no known term other than 0. The
   screen and the export say why. Columns that use it are undefined too, and claims about it are "not

@@ -136,7 +136,15 @@ pub fn App.start_coefficient(edit self, first: Char) {
 fn App.set_coefficient(edit self, typed: Str) {
   value = formula.parse_integer(typed.trim())
     else fail Mistake { message: "a coefficient is a whole number" }
-  var terms = @selected_guess()
+  var terms = @selected_guess(), news = List<Text>()
+  if terms.get(@row) is some(previous) and previous != value {
+    news.push("Replaced the guess at q^{@row}.")
+  }
+
+  // The cursor stays here, so the next number that's typed would replace this one.
+  if @row == @sheet.rows - 1 { news.push("That's the last row. Press r for more.") }
+  if not news.is_empty() { @notice = :news(news.join(" ")) }
+
   if @row == terms.size { terms.push(value) } else { terms[@row] = value }
   @set_guess(terms)
   @move_to(@row + 1, @column)
