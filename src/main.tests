@@ -198,3 +198,12 @@ test "an export never replaces the sheet" with scenarios {
     expect exit_code_after(program, "q") == 0
   })
 }
+
+test "an export doesn't take the place of a sheet that has yet to be saved" with scenarios {
+  arguments = each("a.txt --export a.txt", "a.txt --export ./a.txt", "coefficients.csv")
+  scenarios.run(main, autostart: false, () => {
+    program = launch(arguments)
+    press(program, "x", "the export would replace the sheet itself")
+    expect exit_code_after(program, "mq") == 0
+  })
+}
