@@ -56,7 +56,8 @@ fn export_table(edit state: State, request: ExportRequest, path: Path, export_pa
   found =
     state.app.current_results() else return state.app.refuse("the table hasn't been worked out yet")
 
-  if io.is_same_file(path, export_path) {
+  // Only `is_within` works on a new sheet, whose file isn't there yet.
+  if io.is_same_file(path, export_path) or io.is_within(export_path, path) {
     return state.app.refuse("the export would replace the sheet itself")
   }
 
