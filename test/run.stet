@@ -1,5 +1,6 @@
 // Types into the built program, PROGRAM, on a terminal of its own, and checks what it draws. This
-// covers what takes real time: a long calculation, and one that would never end.
+// covers what takes real time or memory: a long calculation, one that would never end, and a large
+// export.
 import exec
 import io
 import net
@@ -15,19 +16,33 @@ fn wait_for(terminal: net.Conn, edit screen: tui.Pane, text: Str) {
   }
 }
 
-fn main() {
+// Types each step's keys, waits for its text, and at the end quits.
+fn play(steps: [(Text, Text)], variables: [exec.EnvVar] = []) {
   program = settings.program("PROGRAM") else panic("PROGRAM isn't set")
   options = exec.Start {
     input: :terminal,
     output: :terminal,
     rows: 24,
     columns: 80,
+    settings: variables,
     input_permit: exec.any_input(),
   }
 
   :started(child) = exec.start(program, options) else panic("it didn't start")
   terminal = Exec.stream(child, :input) else panic("it has no terminal")
   var screen = tui.Pane.new(80, 24, 0)
+  for (keys, expected) in steps {
+    terminal.add(keys.bytes)
+    wait_for(terminal, edit screen, expected)
+  }
+
+  // Read to the end, since it can't end while the terminal's buffer is full.
+  terminal.add("q".bytes)
+  while tasks.limit_waits(60s, () => terminal.next()) is not none {}
+  if not exec.wait_for_end(child) is :exited(0) { panic("it didn't end cleanly") }
+}
+
+fn long_calculations() {
   steps: List<(Text, Text)> = [
     ("", "holds through q^99,"),
     // This result has to appear with no further key.
@@ -45,19 +60,31 @@ fn main() {
     ("{"\x1b[C\x1b[D".repeat(200)}\x1b[B", "q^1: 0"),
     ("r1000000\r", "Working out 1000000 rows"),
   ]
-  for (keys, expected) in steps {
-    terminal.add(keys.bytes)
-    wait_for(terminal, edit screen, expected)
-  }
-
-  // Read to the end, since it can't end while the terminal's buffer is full.
-  terminal.add("q".bytes)
-  while tasks.limit_waits(60s, () => terminal.next()) is not none {}
-  if not exec.wait_for_end(child) is :exited(0) { panic("it didn't end cleanly") }
+  play(steps)
 
   // Ramanujan's tau(1000), from the published table.
   exported = io.read_text("coefficients.csv")
   lines = exported.lines()
   row = lines[1001].split(',').list()
   if row[0] != "1000" or row[3] != "-30328412970240000" { panic("the export has {row}") }
+}
+
+// This sheet takes about 200 MB, and its export has 140 MB, so there's no room for copies of that.
+fn export_with_little_memory() {
+  io.remove("coefficients.csv")
+  io.save("sheet.txt", "rows 140000\ncolumn f = 10^1000/(1 - q)\nclaim f = f\n")
+  steps: List<(Text, Text)> = [("", "holds through q^139999,"), ("x", "Exported to")]
+  play(steps, [exec.EnvVar { name: "STET_MEMORY", value: "500M" }])
+
+  exported = io.read_text("coefficients.csv")
+  lines = exported.lines()
+  if lines[140000] != "139999,1{"0".repeat(1000)}"
+      or lines.last() != "f = f,holds so far,139999,," {
+    panic("the export doesn't reach its end")
+  }
+}
+
+fn main() {
+  long_calculations()
+  export_with_little_memory()
 }
