@@ -2,15 +2,17 @@
 import csv
 import ./results { Results }
 
-// An empty line separates the three parts.
-pub fn to_csv(found: Results) -> Text {
-  [coefficients(found), definitions(found), verdicts(found)].join("\n")
+// Passes the file to `add` in pieces, since it can be nearly as large as the results themselves. An
+// empty line separates the three parts.
+pub fn write_csv<E>(found: Results, add: fn([u8]) fails E) {
+  write_coefficients(found, add)
+  add("\n{definitions(found)}\n{verdicts(found)}")
 }
 
 // Every cell is a number or starts with a letter, so a spreadsheet has nothing to run.
 fn writer() -> csv.Writer { csv.Writer.for_programs(',', line_ending: :lf) }
 
-fn coefficients(found: Results) -> Text {
+fn write_coefficients<E>(found: Results, add: fn([u8]) fails E) {
   var out = writer()
   out.write_cell("n")
   for column in found.sheet.columns { out.write_cell(column.name) }
@@ -19,9 +21,8 @@ fn coefficients(found: Results) -> Text {
     out.write_cell("{row}")
     for column in found.columns { out.write_cell(column.digits(row) else "") }
     out.end_row()
+    add(out.take_text())
   }
-
-  out.take_text()
 }
 
 fn definitions(found: Results) -> Text {

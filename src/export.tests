@@ -3,6 +3,12 @@ import random
 import ./drawn
 import ./sheet { Sheet }
 
+fn to_csv(found: Results) -> Text {
+  var bytes = List<u8>()
+  write_csv(found, piece => bytes.extend(piece))
+  bytes.into_text() else panic("the export is text")
+}
+
 test "the export has every digit, every blank and each first counterexample" {
   text = """
     rows 7

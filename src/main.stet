@@ -66,7 +66,7 @@ fn export_table(edit state: State, request: ExportRequest, path: Path, export_pa
     return
   }
 
-  io.save(export_path, export.to_csv(found.value))
+  io.save_with(export_path, add => export.write_csv(found.value, add))
   state.last_export = io.stat(export_path)
   state.app.notice = :news("Exported to {export_path.display()}")
 }
