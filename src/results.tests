@@ -44,6 +44,12 @@ test "an undefined column says why, and leaves the columns that use it undefined
   expect found.descriptions == ["not checked: too few terms are known"]
 }
 
+test "a claim about an undefined column doesn't blame too few terms" {
+  mistyped = Column.parse("E4 = 1 + 241*sigma(3)")
+  found = Results.of(Sheet.example().after(:replace_column(0, mistyped)))
+  expect found.descriptions[1] == "not checked: F is undefined"
+}
+
 type Name = a | b | c
 type Shape = guess(i8) | square(Name) | sum(Name, Name) | half(Name)
 type Edit = define(Name, Shape) | remove(Name) | compare(Name, Name) | rows(Bool)
