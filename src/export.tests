@@ -66,7 +66,7 @@ test "any sheet's export reads back with every cell and each first counterexampl
   for index, column in plain.columns { expect columns[index + 1] == [column.line, column.status()] }
   for index, listed in plain.claims {
     expect claims[index + 1] == match listed.outcome {
-      :unchecked => [listed.line, "not checked", "", "", ""]
+      :unchecked(_) => [listed.line, "not checked", "", "", ""]
       :holds(through) => [listed.line, "holds so far", "{through}", "", ""]
       :refuted(at, words) => [listed.line, "fails", "{at}", "{at}", "at q^{at}: {words}"]
     }

@@ -159,7 +159,7 @@ fn Expression.names(self) -> List<Text> {
 pub data PlainSheet { rows: Int, columns: List<PlainColumn>, claims: List<PlainClaim> }
 pub data PlainColumn { name: Text, line: Text, terms: Series, problem: Text? }
 pub data PlainClaim { line: Text, subjects: List<Text>, outcome: Outcome }
-pub type Outcome = unchecked | holds(through: Int) | refuted(at: Int, words: Text)
+pub type Outcome = unchecked(reason: Text) | holds(through: Int) | refuted(at: Int, words: Text)
 
 pub fn PlainSheet.text(self) -> Text {
   columns = @columns.map(column => "column {column.line}\n").join("")
@@ -190,7 +190,7 @@ pub fn PlainColumn.status(self) -> Text {
 }
 
 pub fn multiplicative(f: PlainColumn) -> PlainClaim {
-  outcome = first_failure(1, f.terms.size, at => {
+  outcome = first_failure([f], 1, at => {
     a = f.terms
     for m in 1..=at {
       n = at / m
@@ -206,7 +206,7 @@ pub fn multiplicative(f: PlainColumn) -> PlainClaim {
 }
 
 pub fn agreement(f: PlainColumn, g: PlainColumn, modulus: Int?) -> PlainClaim {
-  outcome = first_failure(0, min(f.terms.size, g.terms.size), at => {
+  outcome = first_failure([f, g], 0, at => {
     (a, b) = (f.terms[at], g.terms[at])
     m = modulus else return if a == b { none } else { "{a} is not {b}" }
     (r, s) = (remainder(a, m), remainder(b, m))
@@ -222,10 +222,15 @@ fn remainder(value: Integer, modulus: Int) -> Integer {
   if signed.sign() < 0 { signed.add_int(modulus) } else { signed }
 }
 
-fn first_failure(start: Int, end: Int, counterexample: fn(Int) -> Text?) -> Outcome {
+fn first_failure(subjects: [PlainColumn], start: Int, counterexample: fn(Int) -> Text?) -> Outcome {
+  for column in subjects {
+    if column.problem is not none { return :unchecked("{column.name} is undefined") }
+  }
+
+  end = subjects.map(column => column.terms.size).min() else panic("a claim has a subject")
   for at in start..end {
     if counterexample(at) is some(words) { return :refuted(at, words) }
   }
 
-  if end > start { :holds(end - 1) } else { :unchecked }
+  if end > start { :holds(end - 1) } else { :unchecked("too few terms are known") }
 }

@@ -322,7 +322,7 @@ fn Cursor.wander_in_table(edit self, edit rng: Rng, plain: PlainSheet) -> Text {
 fn Cursor.wander_in_claims(edit self, edit rng: Rng, plain: PlainSheet) -> Text {
   if rng.below(4) == 0 and plain.claims.get(@claim_index) is some(selected) {
     @row = match selected.outcome {
-      :unchecked => 0
+      :unchecked(_) => 0
       :holds(at) | :refuted(at, _) => at
     }
 
@@ -428,7 +428,7 @@ test "wherever the cursor goes, each figure is under its own column and power" (
 
 fn mark_and_words(outcome: Outcome) -> (Text, Text) {
   match outcome {
-    :unchecked => ("?", "not checked: too few terms are known")
+    :unchecked(reason) => ("?", "not checked: {reason}")
     :holds(through) => ("✓", "holds through q^{through}, not checked further")
     :refuted(at, words) => ("✗", "fails first at q^{at}: {words}")
   }
