@@ -30,7 +30,7 @@
 - A column is undefined, and wholly blank, if a quotient in it has a known coefficient that isn't
   whole, may have a negative power of q, or has a divisor with no known term other than 0. The
   screen and the export say why. Columns that use it are undefined too, and claims about it are "not
-  checked".
+  checked", with that as the reason.
 - Anything to the power 0 is 1.
 - A claim is about columns, and not formulas. A modulus is 1 or more.
 - An edit is refused if it would leave a name without a column, give two columns one name or make a

@@ -49,7 +49,10 @@ pub fn Results.of(current: Sheet, earlier: Frozen<Results>? = none) -> Results {
     sheet: current,
     columns: current.columns.map(column => named(done, column.name)),
     verdicts,
-    descriptions: verdicts.map(outcome => outcome.describe()),
+    descriptions: List.filled_by(
+      verdicts.size,
+      i => description(current.claims[i], verdicts[i], done),
+    ),
   }
 }
 
@@ -81,6 +84,14 @@ fn verdict(checked: Claim, done: Map<Text, Expansion>) -> Verdict {
     :agree(left, right, modulus) =>
       checks.compare(named(done, left).terms.value, named(done, right).terms.value, modulus)
   }
+}
+
+fn description(checked: Claim, outcome: Verdict, done: Map<Text, Expansion>) -> Text {
+  for name in checked.subjects() {
+    if named(done, name).problem is not none { return "not checked: {name} is undefined" }
+  }
+
+  outcome.describe()
 }
 
 // Every digit of the coefficient of q^row, or none if it's blank.

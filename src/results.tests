@@ -34,6 +34,7 @@ test "an undefined column says why, and leaves the columns that use it undefined
     "column one = q*pole",
     "column empty = []",
     "claim one = one",
+    "claim empty = empty",
   ])
   expect found.columns.map(column => column.summary()) == [
     "undefined: a quotient has 1/2 at q^1, which isn't whole",
@@ -41,7 +42,8 @@ test "an undefined column says why, and leaves the columns that use it undefined
     "undefined: it uses pole, which is undefined",
     "no terms are known",
   ]
-  expect found.descriptions == ["not checked: too few terms are known"]
+  expect found.descriptions
+    == ["not checked: one is undefined", "not checked: too few terms are known"]
 }
 
 test "a claim about an undefined column doesn't blame too few terms" {
