@@ -7,6 +7,12 @@
 - **Does a congruence include the constant term?** Yes, it's checked from q^0.
 - **Should negative powers of q be allowed, as in the j-invariant?** The brief says power series, so
   they aren't. q·j can be a column.
+- **Should there be a redo?** There's none, and an undo is saved at once, so what's undone by one `u`
+  too many has to be typed again.
+- **Should an unsaved sheet go to a second file?** Once something else changes or removes the sheet's
+  file, this run can't save. The sheet is printed at the end, so closing the window loses the changes.
+- **Does it have to work in a short terminal?** The claims keep their room, so the example shows no
+  table at 12 lines, and no messages at 11.
 
 ## Rules that must always hold
 1. Every coefficient that I see is the exact integer, however large it is.
@@ -43,7 +49,8 @@
 - A new sheet's file isn't written until its first change. `--empty` does nothing to an existing one.
 - If something else changes the sheet's file, it's not overwritten. While the sheet is unsaved for
   any reason, the top line says so, and if it's still unsaved at the end, it's printed and the exit
-  code is 1.
+  code is 1, or the signal's if one ended it.
 - An export asks before it replaces a file, unless this run exported that file and it hasn't changed
-  since. It never replaces the sheet's own.
+  since. It never replaces the sheet's own. But a link between the two names isn't noticed until the
+  sheet's file exists.
 - Undo goes back as far as the start of this run.

@@ -70,8 +70,8 @@ For series of any length and integers of any size:
   remainders and product that its wording quotes are the exact ones.
 - **The arithmetic.** Divisor sums, infinite products, sums, negation, products of two series, powers
   of 0 or more, `f(q^k)`, `f[an+b]` and `deriv` have exactly the coefficients that their definitions
-  give, and stop where the known terms run out. The factors that an infinite product leaves out
-  couldn't change a coefficient that's given.
+  give, and never go past where the known terms run out. The factors that an infinite product leaves
+  out couldn't change a coefficient that's given. That a product isn't blank too soon is only tested.
 - **Division.** A quotient that's given, multiplied by the divisor, agrees with the dividend for as
   many terms as it has. One is refused only for the reasons in NOTES.md, and if it's refused as not
   whole, no series with whole coefficients would do.
@@ -100,8 +100,10 @@ Other tests cover:
 - That more terms or rows never change a coefficient that a whole formula gave, and that a product's
   first blank really does depend on an unknown term.
 - That reusing columns after an edit gives what starting afresh does, and background work.
-- The keys and undo, and that an edit changes only what's selected.
+- The keys and undo, that an edit changes only what's selected, and that the screen says when a typed
+  term replaces another.
 - Saving, with a failing disk, a power cut or a second copy of the program.
+- That an export asks before it replaces anything but its own last file, and works when memory is short.
 
 A sheet's names are checked at run time, on loading and at each change: that they differ, that each
 one used is a column's, and that no definition is circular.
