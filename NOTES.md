@@ -1,18 +1,7 @@
 # Notes
 
 ## Open questions
-- **Does "multiply correctly" include position 1?** It's taken literally: a(m·n) = a(m)·a(n) for all
-  coprime m, n ≥ 1. So E4, whose a(1) is 240, fails at q^1, and the zero series passes. The
-  constant term plays no part.
-- **Does a congruence include the constant term?** Yes, it's checked from q^0.
-- **Should negative powers of q be allowed, as in the j-invariant?** The brief says power series, so
-  they aren't. q·j can be a column.
-- **Should there be a redo?** There's none, and an undo is saved at once, so what's undone by one `u`
-  too many has to be typed again.
-- **Should an unsaved sheet go to a second file?** Once something else changes or removes the sheet's
-  file, this run can't save. The sheet is printed at the end, so closing the window loses the changes.
-- **Does it have to work in a short terminal?** The claims keep their room, so the example shows no
-  table at 12 lines, and no messages at 11.
+None.
 
 ## Rules that must always hold
 1. Every coefficient that I see is the exact integer, however large it is.
@@ -23,6 +12,11 @@
 5. What I see and export belongs to the sheet as it is now, and not as it was before an edit.
 6. The export has the whole table, and the first counterexample to each claim that fails.
 7. What I've typed isn't lost without my being told.
+8. When an eigenform claim holds, a(1) · hecke(m, f) and a(m) · f, with the same weight, level and
+   character, agree wherever both are known, for every m. When it fails, the test that it quotes
+   really fails, and no earlier position has one that does.
+9. Multiplying a column by a whole number other than 0 never changes whether an eigenform claim holds,
+   or where it first fails.
 
 ## Other rules that a user would notice
 - A column's known coefficients run from q^0 without gaps, so it's blank from its first unknown term
@@ -37,20 +31,30 @@
   whole, may have a negative power of q, or has a divisor with no known term other than 0. The
   screen and the export say why. Columns that use it are undefined too, and claims about it are "not
   checked", with that as the reason.
+- There are no negative powers of q, so j can't be a column, though q·j can.
 - Anything to the power 0 is 1.
 - A claim is about columns, and not formulas. A modulus is 1 or more.
+- Multiplicative means a(m·n) = a(m)·a(n) for all coprime m, n ≥ 1. So E4, whose a(1) is 240, fails at
+  q^1, and the zero series passes. The constant term plays no part.
+- A congruence is checked from q^0.
+- A character needn't suit its level or weight: its length needn't divide the level, and χ(-1) needn't
+  be (-1)^k. A claim keeps a `level 1` or a `character [1]` that was typed.
+- An eigenform claim tests every m that the known terms allow, even past the 1,000,000 that `hecke`
+  takes. An a(1) of 0 fails it even when too few terms are known for any test.
 - An edit is refused if it would leave a name without a column, give two columns one name or make a
   definition circular. So a column that's in use can't be deleted or renamed.
-- Names are ASCII, and case matters. q, n, sigma, prod and deriv are reserved.
-- Brackets in a formula can nest about 200 deep. Rows, exponents and positions can't pass 2^56.
-  Otherwise only time and memory limit a sheet, and one that runs out of memory says so.
+- Names are ASCII, and case matters. q, n, sigma, prod and deriv are reserved. hecke, weight, level and
+  character aren't, so `hecke(q^2)` is a column named hecke, and `hecke(2, …)` is the operator.
+- Brackets in a formula can nest about 200 deep. Rows, exponents and positions can't pass 2^56, and
+  nor can a weight, which is an exponent. Otherwise only time and memory limit a sheet. It may use all
+  of the machine's memory, and one that runs out says so.
 - A number that's too wide for its column has … in place of its middle. A dot is a cell that hasn't
   been worked out yet, and nothing can be exported until all have.
 - A new sheet's file isn't written until its first change. `--empty` does nothing to an existing one.
 - If something else changes the sheet's file, it's not overwritten. While the sheet is unsaved for
   any reason, the top line says so, and if it's still unsaved at the end, it's printed and the exit
-  code is 1, or the signal's if one ended it.
+  code is 1, or the signal's if one ended it. It's never saved to a second file.
 - An export asks before it replaces a file, unless this run exported that file and it hasn't changed
   since. It never replaces the sheet's own. But a link between the two names isn't noticed until the
   sheet's file exists.
-- Undo goes back as far as the start of this run.
+- Undo goes back as far as the start of this run, and is saved at once. There's no redo.
