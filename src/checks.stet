@@ -1,5 +1,6 @@
 // The two identities that a sheet can check. Each looks at known coefficients only.
 import big { Integer }
+import ./coprime { are_coprime, is_coprime }
 
 pub type Verdict =
   | unchecked  // no position that the claim is about is known
@@ -63,10 +64,6 @@ fn residue(value: Integer, modulus: Modulus) -> Integer {
 
   division = value.div_rem_floor(modulus) else panic("a modulus isn't 0")
   division.remainder
-}
-
-pub spec fn are_coprime(m: Int, n: Int) -> Bool {
-  every d in 2..=m { m % d != 0 or n % d != 0 }
 }
 
 // Whether a(m * n) = a(m) * a(n) for all coprime m and n whose product is below `end`.
@@ -139,14 +136,6 @@ spec fn splits_are_right(a: [Integer], position: Int, below: Int) -> Bool {
       }
     }
   }
-}
-
-fn is_coprime(m: Size, n: Size) -> Bool {
-  require m >= 1
-
-  claim result == are_coprime(m, n)
-
-  m.gcd(n) == 1
 }
 
 // Spells out the counterexample, with every digit.
