@@ -1,7 +1,7 @@
 // Draws formulas and sheets at random, and spells them as a user might.
 import big { Integer }
 import random { Rng }
-import ./model { Expression, Operation, PlainSheet }
+import ./model { Expression, Operation, PlainSheet, PlainSpace }
 
 pub fn between(edit rng: Rng, low: Int, high: Int) -> Int { low + rng.below(high - low + 1) }
 
@@ -14,15 +14,36 @@ pub fn small_terms(edit rng: Rng, count: Int) -> List<Int> {
   terms
 }
 
+const characters: List<List<Int>> = [
+  [1],
+  [0, 1],
+  [0, 1, -1],
+  [0, 1, 0, -1],
+  [0, 1, -1, -1, 1],
+  [0, 1, 0, -1, 0, -1, 0, 1],
+]
+
+pub fn space(edit rng: Rng) -> PlainSpace {
+  var plain = PlainSpace { weight: between(edit rng, 1, 26), level: none, character: none }
+  if rng.below(2) == 0 { plain.level = between(edit rng, 1, 12) }
+  if rng.below(2) == 0 { plain.character = characters[rng.below(characters.size)] }
+  plain
+}
+
 // A formula that may use the columns in `names`.
 pub fn expression(edit rng: Rng, names: [Text], depth: Int) -> Expression {
   if depth == 0 or rng.below(6) == 0 { return leaf(edit rng, names) }
   inner = expression(edit rng, names, depth - 1)
-  match rng.below(10) {
+  match rng.below(11) {
     0 => :negated(inner)
     1 | 2 => :power(inner, between(edit rng, -3, 6))
     3 => :extracted(inner, between(edit rng, 1, 3), between(edit rng, 0, 4))
     4 => :deriv(inner)
+    5 => :hecke(
+      between(edit rng, 1, if rng.below(4) == 0 { 40 } else { 4 }),
+      inner,
+      space(edit rng),
+    )
     else => :binary(inner, Operation.all[rng.below(4)], expression(edit rng, names, depth - 1))
   }
 }
@@ -70,6 +91,7 @@ fn bare(edit rng: Rng, source: Expression) -> (Text, Binding) {
       ("prod(1 {if sign > 0 { "+" } else { "-" }} q^{if k == "n" { k } else { "({k})" }})", :atom)
     }
     :deriv(inner) => ("deriv({spelling(edit rng, inner)})", :atom)
+    :hecke(m, inner, plain) => ("hecke({m}, {spelling(edit rng, inner)}, {plain.words()})", :atom)
     :extracted(inner, a, b) =>
       ("{operand(edit rng, inner, :atom)}[{linear(edit rng, a, b)}]", :index)
     :power(base, exponent) => {
@@ -97,13 +119,14 @@ fn linear(edit rng: Rng, a: Int, b: Int) -> Text {
   if b == 0 { start } else if b > 0 { "{start}+{b}" } else { "{start} - {-b}" }
 }
 
-// A sheet with up to 30 rows and 8 columns, and often more claims than the screen lists.
+// A sheet with up to 30 rows and 10 columns, and often more claims than the screen lists.
 pub fn sheet(edit rng: Rng) -> PlainSheet {
   var plain = PlainSheet { rows: between(edit rng, 1, 30), columns: [], claims: [] }
   var names = List<Text>()
 
-  // Some of these differ only in case, start alike or are words of a claim.
-  for name in ["f", "F", "f2", "mod", "is", "Delta", "g_1", "h"][..between(edit rng, 0, 8)] {
+  // Some of these differ only in case, start alike or are words of a claim or a formula.
+  choices: List<Text> = ["f", "hecke", "F", "weight", "f2", "mod", "is", "Delta", "g_1", "h"]
+  for name in choices[..between(edit rng, 0, choices.size)] {
     source: Expression = match rng.below(4) {
       0 => :sigma(between(edit rng, 0, 25), [1])
       1 if plain.columns.last() is some(last) => near_copy(edit rng, last.terms)

@@ -1,6 +1,7 @@
 // Turns a formula into the coefficients that are known.
 import big { Integer }
 import ./formula { Formula }
+import ./hecke
 import ./series
 import ./sources
 
@@ -22,6 +23,7 @@ pub fn coefficients(source: Formula, rows: Size, inputs: Inputs) -> List<Integer
     :stretched(inner, step) => series.stretch(coefficients(inner, rows, inputs), step, rows)
     :extracted(inner, positions) => series.extract(coefficients(inner, rows, inputs), positions)
     :derivative(inner) => series.derivative(coefficients(inner, rows, inputs))
+    :hecke(m, inner, space) => hecke.apply(coefficients(inner, rows, inputs), space, m)
     :power(base, exponent) => {
       raised = series.power(coefficients(base, rows, inputs), exponent.abs(), rows)
       if exponent >= 0 { raised } else { series.divide(series.monomial(one, 0, rows), raised) }

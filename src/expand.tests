@@ -43,7 +43,7 @@ test "a formula's text gives the coefficients, blanks or refusal that it means" 
   var rng = random.new(seed)
   rows = drawn.between(edit rng, 1, 12)
   var columns = Map<Text, model.Series>(), inputs = Inputs()
-  for name in ["f", "q2"] {
+  for name in ["f", "q2", "hecke"] {
     terms = integers(drawn.small_terms(edit rng, drawn.between(edit rng, 0, rows)))
     (columns[name], inputs[name]) = (terms, Frozen.of(terms))
   }
@@ -69,7 +69,19 @@ test "a pole isn't mistaken for a blank that q could shift away" {
 }
 
 type Digit = Int where -2 <= it <= 2
-type Wrap = plus | minus | times | over | squared | inverted | shifted | unshifted | odd | derived
+
+type Wrap =
+  | plus
+  | minus
+  | times
+  | over
+  | squared
+  | inverted
+  | shifted
+  | unshifted
+  | odd
+  | derived
+  | hecke
 
 // Applies each step to the formula so far. Those that need a second operand take f(q^2) or f.
 fn build(steps: [(Wrap, Bool)]) -> Text {
@@ -87,6 +99,7 @@ fn build(steps: [(Wrap, Bool)]) -> Text {
       :unshifted => "({text} / q)"
       :odd => "({text}[2n+1])"
       :derived => "deriv({text})"
+      :hecke => "hecke(2, {text}, weight 3)"
     }
   }
 

@@ -2,6 +2,8 @@
 import big { Integer }
 import scan { Scanner }
 import system
+import ./character { Character }
+import ./hecke { Index, Level, Space, Weight }
 import ./series { Progression, Step }
 import ./sources { Sign }
 
@@ -17,6 +19,7 @@ pub type Formula =
   | stretched(Formula, Step)
   | extracted(Formula, positions: Progression)
   | derivative(Formula)
+  | hecke(m: Index, Formula, Space)
   // These apply from left to right. As a list, a long sum needs no deep recursion.
   | chain(first: Formula, rest: List<(Operator, Formula)>)
 
@@ -30,6 +33,7 @@ pub table Operator | symbol: Str {
 // Why something that was typed is refused, in words for the person who typed it.
 pub data Mistake { message: Text }
 
+const max_hecke_index = 1_000_000
 const digits = ascii_set("0123456789")
 const name_characters = ascii_set_where(c => c.is_letter() or c.is_digit() or c == '_')
 const reserved_words: List<Text> = ["q", "n", "sigma", "prod", "deriv"]
@@ -50,7 +54,8 @@ pub fn Formula.inputs(self) -> List<Text> {
       | :power(inner, _)
       | :stretched(inner, _)
       | :extracted(inner, _)
-      | :derivative(inner) => inner.inputs()
+      | :derivative(inner)
+      | :hecke(_, inner, _) => inner.inputs()
     :chain(first, rest) => first.inputs() + rest.flat_map(((_, operand)) => operand.inputs())
   }
 }
@@ -126,6 +131,7 @@ fn atom(edit input: Scanner) -> Formula {
       skip(edit input, "(")
       :derivative(rest_of_group(edit input))
     }
+    "hecke" if is_hecke_operator(input) => rest_of_hecke(edit input)
     _ if is_column_name(word) => rest_of_column(edit input, word)
     else => fail expected(start, "a number, q, a column, sigma(…), prod(…) or [a guess]")
   }
@@ -171,6 +177,74 @@ fn rest_of_sigma(edit input: Scanner) -> Formula {
 
   skip(edit input, ")")
   :divisor_sum(power, weights)
+}
+
+// Whether the word hecke, just read, is the operator. In hecke and hecke(q^2), it names a column.
+fn is_hecke_operator(input: Scanner) -> Bool {
+  var ahead = copy input
+  ahead.eat_token("(") and not ahead.eat_token("q")
+}
+
+// hecke(2, f, weight 12)
+fn rest_of_hecke(edit input: Scanner) -> Formula {
+  skip(edit input, "(")
+  if parse_integer(input.eat_word(digits))?.to_int() is not some(m)
+      or not 1 <= m <= max_hecke_index {
+    fail Mistake {
+      message: "hecke's m is a whole number from 1 to {max_hecke_index.with_commas()}",
+    }
+  }
+
+  skip(edit input, ",")
+  inner = sum(edit input)
+  if not input.eat_token(",") {
+    fail expected(input, "a weight, as in hecke(2, f, weight 12),")
+  }
+
+  parsed: Formula = :hecke(m, inner, space(edit input))
+  skip(edit input, ")")
+  parsed
+}
+
+// weight 3, level 16, character [0, 1, 0, -1], where the last two may each be left out
+fn space(edit input: Scanner) -> Space {
+  if not input.eat_keyword("weight", name_characters) {
+    fail expected(input, "a weight, as in weight 12,")
+  }
+
+  var parsed = Space { weight: weight(edit input) }
+  if eat_clause(edit input, "level") { parsed.level = level(edit input) }
+  if eat_clause(edit input, "character") {
+    skip(edit input, "[")
+    entries = rest_of_list(edit input)
+    parsed.character = Character.of(entries) catch problem { fail Mistake { message: "{problem}" } }
+  }
+
+  if input.eat_token(",") {
+    fail Mistake { message: "write weight, level and character in that order, and nothing more" }
+  }
+
+  parsed
+}
+
+// Reads a comma and the keyword, or else nothing.
+fn eat_clause(edit input: Scanner, keyword: Str) -> Bool {
+  start = copy input
+  if input.eat_token(",") and input.eat_keyword(keyword, name_characters) { return true }
+  input = start
+  false
+}
+
+fn weight(edit input: Scanner) -> Weight {
+  number = parse_integer(input.eat_word(digits))
+  if number?.to_int() is some(value) and Weight.of(value) is some(k) { return k }
+  fail Mistake { message: "a weight is a whole number from 1 to 2^56" }
+}
+
+fn level(edit input: Scanner) -> Level {
+  number = parse_integer(input.eat_word(digits))
+  if number is some(value) and Level.of(value) is some(positive_value) { return positive_value }
+  fail Mistake { message: "a level is a whole number, 1 or more" }
 }
 
 // prod(1 - q^n) or prod(1 + q^(2n - 1))

@@ -50,9 +50,32 @@ test "a mistake says what was expected, and where" {
   expect complaint("(".repeat(5000)) == "the brackets are nested too deeply"
 }
 
+test "hecke is the operator only where a column of that name couldn't be meant" {
+  expect parse("hecke") == :column("hecke")
+  expect parse("hecke ( q^2)") == :stretched(:column("hecke"), 2)
+  expect parse("hecke (1000000,weight,weight 12 )")
+    == :hecke(1_000_000, :column("weight"), Space { weight: 12 })
+  expect parse("hecke(2, hecke(3, level*hecke, weight 1), weight 1)").inputs() == ["level", "hecke"]
+}
+
+test "a level and a character may each be left out, and a level may have any size" {
+  words = "weight 3"
+    + each("", ", level 1", ", level {"9".repeat(30)}")
+    + each("", ", character [0, 1, -1, -1, 1]")
+  expect parse("hecke(2, f, {words})") is :hecke(_, _, read_back) and read_back.words() == words
+}
+
+test "a mistake in an operator says why" {
+  expect complaint("hecke({each("0", "1000001", "-2", "f", "9".repeat(30))}, f, weight 2)")
+    == "hecke's m is a whole number from 1 to 1,000,000"
+  expect complaint("hecke(2, f)") == `expected a weight, as in hecke(2, f, weight 12), before ")"`
+  expect complaint("hecke(2, f, weight 2") == "expected ) at the end"
+  expect complaint("hecke(2, ".repeat(5000)) == "the brackets are nested too deeply"
+}
+
 const pieces: List<Text> = [
   "f", "q", "n", "0", "1", "72057594037927936", "sigma(", "prod(1-q^(", "deriv(", "(", ")", "[",
-  "]", "+", "-", "*", "/", "^", ",", " ", "Δ",
+  "]", "+", "-", "*", "/", "^", ",", " ", "Δ", "hecke(", ", weight ", ", level ", ", character [",
 ]
 
 test "no text makes the parser panic" (choices: List<u8>, tail: Text) {

@@ -15,9 +15,18 @@ pub type Expression =
   | power(Expression, exponent: Int)
   | extracted(Expression, a: Int, b: Int)
   | deriv(Expression)
+  | hecke(m: Int, Expression, PlainSpace)
   | binary(Expression, Operation, Expression)
 
 pub type Operation = plus | minus | times | over
+
+pub data PlainSpace { weight: Int, level: Int?, character: List<Int>? }
+
+pub fn PlainSpace.words(self) -> Text {
+  level = @level.map(number => ", level {number}") else ""
+  character = @character.map(list => ", character {list}") else ""
+  "weight {@weight}{level}{character}"
+}
 
 // The coefficients up to the first blank.
 pub type Series = List<Integer>
@@ -94,6 +103,27 @@ fn divisor_sum(exponent: Int, weights: [Int], n: Int) -> Integer {
   total
 }
 
+fn chi(space: PlainSpace, d: Int) -> Int {
+  for factor in 2..=d {
+    if d % factor == 0 and space.level is some(level) and level % factor == 0 { return 0 }
+  }
+
+  space.character.map(list => list[d % list.size]) else 1
+}
+
+// Tm(n)
+fn hecke_term(a: Series, space: PlainSpace, m: Int, n: Int) -> Term {
+  var total: Term = whole(0)
+  for d in 1..=m {
+    if m % d == 0 and n % d == 0 {
+      factor = whole(d).pow(space.weight - 1).mul_int(chi(space, d))
+      total = plus(total, times(factor, a.get(m * n / (d * d))))
+    }
+  }
+
+  total
+}
+
 pub fn Expression.meaning(self, rows: Int, columns: Map<Text, Series>) -> Series {
   match self {
     :number(value) => series(rows, n => if n == 0 { value } else { whole(0) })
@@ -133,6 +163,10 @@ pub fn Expression.meaning(self, rows: Int, columns: Map<Text, Series>) -> Series
       f = inner.meaning(rows, columns)
       series(rows, n => times(whole(n), f.get(n)))
     }
+    :hecke(m, inner, space) => {
+      f = inner.meaning(rows, columns)
+      series(rows, n => hecke_term(f, space, m, n))
+    }
     :binary(left, operation, right) => {
       (f, g) = (left.meaning(rows, columns), right.meaning(rows, columns))
       match operation {
@@ -151,6 +185,7 @@ fn Expression.names(self) -> List<Text> {
     :column(name) | :stretched(name, _) => [name]
     :number(_) | :q | :guess(_) | :sigma(_, _) | :prod(_, _, _) => []
     :negated(inner) | :power(inner, _) | :extracted(inner, _, _) | :deriv(inner) => inner.names()
+    :hecke(_, inner, _) => inner.names()
     :binary(left, _, right) => left.names() + right.names()
   }
 }

@@ -53,7 +53,7 @@ test "a claim about an undefined column doesn't blame too few terms" {
 }
 
 type Name = a | b | c
-type Shape = guess(i8) | square(Name) | sum(Name, Name) | half(Name)
+type Shape = guess(i8) | square(Name) | sum(Name, Name) | half(Name) | hecke(Name, Bool)
 type Edit = define(Name, Shape) | remove(Name) | compare(Name, Name) | rows(Bool)
 
 fn change_for(current: Sheet, step: Edit) -> sheet.Change? {
@@ -64,6 +64,8 @@ fn change_for(current: Sheet, step: Edit) -> sheet.Change? {
         :square(base) => "{base.name}^2"
         :sum(left, right) => "{left.name} + {right.name}"
         :half(whole) => "{whole.name}/2"
+        :hecke(base, has_level) =>
+          "hecke(2, {base.name}, weight 3{if has_level { ", level 2" } else { "" }})"
       }
 
       column = Column.parse("{name.name} = {source}")
@@ -90,4 +92,36 @@ test "reusing earlier results gives what starting afresh does" (steps: List<(Edi
     latest = Results.of(current, Frozen.of(latest))
     expect latest == Results.of(current)
   }
+}
+
+// The example sheet, with these lines added.
+fn example_with(lines: [Text]) -> Results { results([Sheet.example().text()] + lines) }
+
+fn last_column(found: Results) -> Expansion { found.columns[found.columns.size - 1] }
+
+test "a Hecke operator's column has its coefficients, and is blank where a(m * n) is" {
+  // The formula, how it begins, and where it's first blank.
+  cases: List<(Text, List<Int>, Int)> = [
+    ("hecke(2, Delta, weight 12)", [0, -24, 576, -6048, 35328], 50),
+    ("hecke(4, Delta, weight 12)", [0, -1472, 35328], 25),
+    ("hecke(6, E4, weight 4)", [252, 60480, 544320], 17),
+    ("hecke(2, Delta^2, weight 24)", [0, 1, 1080, 143820], 50),
+    ("hecke(2, guess, weight 12)", [0, -24, 2624], 3),
+  ]
+  (source, start, first_blank) = cases[each(0..cases.size)]
+  column = last_column(example_with(["column A = {source}"]))
+  for n, term in start { expect column.digits(n) == "{term}" }
+  expect column.summary() == "known through q^{first_blank - 1}"
+}
+
+test "a saved sheet with columns named hecke and weight means what it did" {
+  found = example_with([
+    "column hecke = Delta",
+    "column weight = hecke(q^2)",
+    "column A = hecke(2, Delta, weight 12)",
+    "column B = hecke(2, hecke, weight 12)",
+  ])
+  [.., weight, a, b] = found.columns else panic("it has those columns")
+  for n, term in [0, 0, 1, 0, -24] { expect weight.digits(n) == "{term}" }
+  expect b == a and b.summary() == "known through q^49"
 }

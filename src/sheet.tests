@@ -47,3 +47,26 @@ test "a column that's in use can't be removed or renamed" {
   expect sheet.after(:replace_column(1, Column.parse("c = a"))) fails Mistake { .. }
   expect sheet.after(:remove_claim(0)).after(:remove_column(1)).text() == "rows 100\ncolumn a = q\n"
 }
+
+test "a weight, level or character that makes no sense is refused with its reason" {
+  cases: List<(Text, Text)> = [
+    ("level 4", "expected a weight, as in weight 12, before"),
+    (
+      "weight {each("0", "-1", "", "72057594037927937")}",
+      "a weight is a whole number from 1 to 2^56",
+    ),
+    ("weight 2, level {each("0", "-1")}", "a level is a whole number, 1 or more"),
+    ("weight 2, character []", "a character needs at least one entry"),
+    ("weight 2, character [0, 1, 1, -1]", "χ(2) has to be 0, since 2 shares a factor"),
+    ("weight 2, character [0, 1, -1, 1, -1]", "the character has χ(2 * 2) = -1, but"),
+    ("weight 2, character [1], level 4", "write weight, level and character in that order"),
+  ]
+  for (words, reason) in cases {
+    expect complaint("column a = hecke(2, q, {words})").starts_with("line 1: {reason}")
+  }
+}
+
+test "a column that only a Hecke operator uses can't be removed" {
+  sheet = Sheet.parse("column a = q\ncolumn b = 1 + hecke(2, 3*a, weight 2)")
+  expect sheet.after(:remove_column(0)) fails Mistake { message: "b needs a column named a" }
+}
