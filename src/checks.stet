@@ -1,6 +1,7 @@
-// The two identities that a sheet can check. Each looks at known coefficients only.
+// The identities that a sheet can check. Each looks at known coefficients only.
 import big { Integer }
 import ./coprime { are_coprime, is_coprime }
+import ./hecke { Index, Space }
 
 pub type Verdict =
   | unchecked  // no position that the claim is about is known
@@ -12,6 +13,9 @@ pub type Counterexample =
   | incongruent(left: Integer, right: Integer, modulus: Modulus)
   // a(m * n) is `actual`, and a(m) and a(n) are the factors.
   | wrong_product(m: Size, n: Size, actual: Integer, factors: (Integer, Integer))
+  | zero_at_one
+  // `scaled` is a(1) and Tm(n), `factors` is a(m) and a(n), and their products differ.
+  | wrong_eigenvalue(m: Index, n: Size, scaled: (Integer, Integer), factors: (Integer, Integer))
 
 pub type Modulus = Integer where it.sign() > 0
 
@@ -138,6 +142,44 @@ spec fn splits_are_right(a: [Integer], position: Int, below: Int) -> Bool {
   }
 }
 
+// Checks that a(1) * Tm(n) = a(m) * a(n) for m and n from 2, in order of m * n. Unless a(0) is 0,
+// it also checks n = 0, at position m.
+pub fn eigenform(a: [Integer], space: Space) -> Verdict {
+  if a.size < 2 { return :unchecked }
+  if a[1].is_zero() { return :refuted(1, :zero_at_one) }
+  first_test = if a[0].is_zero() { 4 } else { 2 }
+  if a.size <= first_test { return :unchecked }
+  for position in first_test..a.size {
+    if failing_test(a, space, position) is some((m, n)) {
+      scaled = (a[1], hecke.coefficient(a, space, m, n))
+      return :refuted(position, :wrong_eigenvalue(m, n, scaled, (a[m], a[n])))
+    }
+  }
+
+  :holds(a.size - 1)
+}
+
+// Finds the m and n of the test at this position that fails with the smallest m.
+fn failing_test(a: [Integer], space: Space, position: Size) -> (Index, Size)? {
+  require 2 <= position < a.size
+
+  // Tm(n) is Tn(m), so a larger m would only repeat one of these tests.
+  var m: Index = 2
+  while m * m <= position {
+    n = position / m
+    if position % m == 0 and not is_passed(a, space, m, n) { return (m, n) }
+    m += 1
+  }
+
+  if a[0].is_zero() or is_passed(a, space, position, 0) { none } else { (position, 0) }
+}
+
+fn is_passed(a: [Integer], space: Space, m: Index, n: Size) -> Bool {
+  require m < a.size, m * n < a.size
+
+  a[1].mul(hecke.coefficient(a, space, m, n)).sub(a[m].mul(a[n])).is_zero()
+}
+
 // Spells out the counterexample, with every digit.
 pub fn Counterexample.describe(self) -> Text {
   // Each figure is the exact one, including those that are only worked out here.
@@ -157,6 +199,8 @@ pub fn Counterexample.describe(self) -> Text {
     :incongruent(left, right, modulus) => "{left} and {right} leave {residue(left, modulus)} and {residue(right, modulus)} mod {modulus}"
     :wrong_product(m, n, actual, (a_m, a_n)) =>
       "a({m * n}) = {actual}, but a({m}) * a({n}) = {a_m} * {a_n} = {a_m.mul(a_n)}"
+    :zero_at_one => "a(1) is 0"
+    :wrong_eigenvalue(m, n, (a_1, t), (a_m, a_n)) => "a(1) * T{m}({n}) = {a_1} * {t} = {a_1.mul(t)}, but a({m}) * a({n}) = {a_m} * {a_n} = {a_m.mul(a_n)}"
   }
 }
 

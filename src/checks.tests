@@ -49,3 +49,32 @@ test "position 1 is coprime to everything, and the constant term is ignored" {
   expect multiplicative(integers([5, 0, 0, 0])) == :holds(3)
   expect multiplicative(integers([5])) == :unchecked
 }
+
+fn eigenform_outcome(terms: [Int], weight: hecke.Weight) -> Text {
+  outcome(eigenform(integers(terms), Space { weight }))
+}
+
+test "tau is an eigenform, and a wrong a(4) shows at once" {
+  expect eigenform_outcome(tau, 12) == "holds through 12"
+  expect eigenform_outcome([0, 1, -24, 252, 576], 12)
+    == "4: a(1) * T2(2) = 1 * 2624 = 2624, but a(2) * a(2) = -24 * -24 = 576"
+}
+
+test "an eigenform's first test is at q^4, or at q^2 if it has a constant term" {
+  expect eigenform_outcome(tau[..each(0..=4)], 12) == "unchecked"
+  expect eigenform_outcome(tau[..5], 12) == "holds through 4"
+  expect eigenform_outcome([1, 240], 4) == "unchecked"
+  expect eigenform_outcome([1, 240, 2160], 4) == "holds through 2"
+}
+
+test "an a(1) of 0 fails as soon as it's known" {
+  expect eigenform_outcome([each(0, 5), 0], 12) == "1: a(1) is 0"
+  expect eigenform_outcome([0; 20], 12) == "1: a(1) is 0"
+}
+
+test "the constant term's test has the largest m at its position" {
+  expect eigenform_outcome([1, 1, 2, 2, 9], 1)
+    == "4: a(1) * T2(2) = 1 * 10 = 10, but a(2) * a(2) = 2 * 2 = 4"
+  expect eigenform_outcome([1, 1, 2, 2, 3, 9], 1)
+    == "5: a(1) * T5(0) = 1 * 2 = 2, but a(5) * a(0) = 9 * 1 = 9"
+}
