@@ -127,14 +127,21 @@ pub fn sheet(edit rng: Rng) -> PlainSheet {
   // Some of these differ only in case, start alike or are words of a claim or a formula.
   choices: List<Text> = ["f", "hecke", "F", "weight", "f2", "mod", "is", "Delta", "g_1", "h"]
   for name in choices[..between(edit rng, 0, choices.size)] {
-    source: Expression = match rng.below(4) {
+    its_space = space(edit rng)
+    kind = rng.below(5)
+    source: Expression = match kind {
       0 => :sigma(between(edit rng, 0, 25), [1])
       1 if plain.columns.last() is some(last) => near_copy(edit rng, last.terms)
+      2 => near_eigenform(edit rng, its_space)
       else => expression(edit rng, names, 2)
     }
 
     plain.add_column(name, source, spelling(edit rng, source))
     names.push(name)
+    if kind == 2 {
+      plain.claims.push(model.eigenform(plain.columns[names.size - 1], its_space))
+    }
+
     if source is :guess(_) and plain.columns.last_items(2) is [original, guess] {
       plain.claims.push(model.agreement(guess, original, none))
     }
@@ -144,9 +151,10 @@ pub fn sheet(edit rng: Rng) -> PlainSheet {
     index = rng.below(names.size)
     other = if rng.below(3) == 0 { rng.below(names.size) } else { max(index - 1, 0) }
     (f, g) = (plain.columns[index], plain.columns[other])
-    plain.claims.push(match rng.below(3) {
+    plain.claims.push(match rng.below(4) {
       0 => model.multiplicative(f)
       1 => model.agreement(f, g, none)
+      2 => model.eigenform(f, space(edit rng))
       else => model.agreement(f, g, between(edit rng, 1, 7))
     })
   }
@@ -162,4 +170,18 @@ fn near_copy(edit rng: Rng, original: [Integer]) -> Expression {
   for term in original { terms.push(term.to_int() else break) }
   if not terms.is_empty() { terms[rng.below(terms.size)] = between(edit rng, -9, 9) }
   :guess(terms)
+}
+
+// An Eisenstein series, which passes whatever its constant term is, unless the level spoils it.
+// It's scaled, and may have a wrong term or be cut short.
+pub fn near_eigenform(edit rng: Rng, plain: PlainSpace) -> Expression {
+  (constant, scale) = (rng.below(2), between(edit rng, 1, 3))
+  sums = Expression.sigma(plain.weight - 1, plain.character else [1])
+  scaled = Expression.binary(:number(Integer.from_int(scale)), :times, sums)
+  right = Expression.binary(:number(Integer.from_int(constant)), :minus, scaled)
+  match rng.below(3) {
+    0 => right
+    1 => :binary(right, :plus, :power(:q, between(edit rng, 0, 30)))
+    else => :binary(right, :plus, :guess(List.filled(between(edit rng, 0, 6), 0)))
+  }
 }

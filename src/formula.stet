@@ -70,6 +70,14 @@ pub fn parse(text: Str) -> Formula {
   parsed
 }
 
+// Reads a weight, and any level and character after it.
+pub fn parse_space(text: Str) -> Space {
+  var input = scan.new(text)
+  parsed = space(edit input)
+  if input.skip_to_token() is not none { fail expected(input, "a comma or the end of the line") }
+  parsed
+}
+
 // Reads a whole number of any size, with an optional sign.
 pub fn parse_integer(text: Str) -> Integer? { Integer.parse_decimal(text, system.no_limit) }
 

@@ -240,6 +240,42 @@ pub fn multiplicative(f: PlainColumn) -> PlainClaim {
   PlainClaim { line: "{f.name} is multiplicative", subjects: [f.name], outcome }
 }
 
+pub fn eigenform(f: PlainColumn, space: PlainSpace) -> PlainClaim {
+  a = f.terms
+  var outcome = first_failure([f], 1, at => {
+    if at == 1 and a[1] == whole(0) { return "a(1) is 0" }
+    for (m, n) in eigenform_tests(a, at) {
+      t = hecke_term(a, space, m, n) else panic("the test's position is known")
+      (left, right) = (a[1].mul(t), a[m].mul(a[n]))
+      if left != right {
+        first = "a(1) * T{m}({n}) = {a[1]} * {t} = {left}"
+        return "{first}, but a({m}) * a({n}) = {a[m]} * {a[n]} = {right}"
+      }
+    }
+
+    none
+  })
+
+  if outcome is :holds(_) and List.filled_by(a.size, at => eigenform_tests(a, at).size).sum() == 0 {
+    outcome = :unchecked("too few terms are known")
+  }
+
+  PlainClaim { line: "{f.name} is an eigenform of {space.words()}", subjects: [f.name], outcome }
+}
+
+// The m and n of each test at this position, in order of m.
+fn eigenform_tests(a: Series, at: Int) -> List<(Int, Int)> {
+  var tests = List<(Int, Int)>()
+  for m in 2..=at {
+    if m == at and a[0] != whole(0) { tests.push((m, 0)) }
+    for n in 2..=at {
+      if m * n == at { tests.push((m, n)) }
+    }
+  }
+
+  tests
+}
+
 pub fn agreement(f: PlainColumn, g: PlainColumn, modulus: Int?) -> PlainClaim {
   outcome = first_failure([f, g], 0, at => {
     (a, b) = (f.terms[at], g.terms[at])

@@ -81,6 +81,7 @@ fn undefined(problem: Str) -> Expansion {
 fn verdict(checked: Claim, done: Map<Text, Expansion>) -> Verdict {
   match checked {
     :multiplicative(name) => checks.multiplicative(named(done, name).terms.value)
+    :eigenform(name, space) => checks.eigenform(named(done, name).terms.value, space)
     :agree(left, right, modulus) =>
       checks.compare(named(done, left).terms.value, named(done, right).terms.value, modulus)
   }

@@ -1,3 +1,5 @@
+import random
+import ./drawn
 import ./formula
 
 fn results(lines: [Text]) -> Results { Results.of(Sheet.parse(lines.join("\n"))) }
@@ -124,4 +126,77 @@ test "a saved sheet with columns named hecke and weight means what it did" {
   [.., weight, a, b] = found.columns else panic("it has those columns")
   for n, term in [0, 0, 1, 0, -24] { expect weight.digits(n) == "{term}" }
   expect b == a and b.summary() == "known through q^49"
+}
+
+fn eigenform_verdict(source: Str, space: Str, rows: Int = 100) -> Text {
+  found = example_with(["rows {rows}", "column f = {source}", "claim f is an eigenform of {space}"])
+  found.descriptions[found.descriptions.size - 1]
+}
+
+const holds = "holds through q^99, not checked further"
+
+test "an eigenform needn't start with 1, but its weight has to be right" {
+  expect eigenform_verdict("E4", "weight 4") == holds
+  expect eigenform_verdict("E4", "weight 6")
+    == "fails first at q^2: a(1) * T2(0) = 240 * 33 = 7920, but a(2) * a(0) = 2160 * 1 = 2160"
+  expect eigenform_verdict("Delta*E4", "weight 16") == holds
+  expect eigenform_verdict("Delta^2", "weight 24") == "fails first at q^1: a(1) is 0"
+  expect eigenform_verdict("-3*Delta", "weight 12") == holds
+  expect eigenform_verdict("-3*guess", "weight 12").starts_with("fails first at q^4:")
+  expect eigenform_verdict("1/q", "weight 12") == "not checked: f is undefined"
+}
+
+test "of the tests that fail at one position, the one with the smallest m is quoted" {
+  expect eigenform_verdict("Delta + q^12", "weight 12")
+    == "fails first at q^12: a(1) * T2(6) = 1 * 145153 = 145153, but a(2) * a(6) = -24 * -6048 = 145152"
+}
+
+test "the newform of level 11 needs its level, but not until q^121" {
+  source = "q*prod(1 - q^n)^2*prod(1 - q^(11n))^2"
+  expect eigenform_verdict(source, "weight 2, level 11", 130)
+    == "holds through q^129, not checked further"
+  expect eigenform_verdict(source, "weight 2", 130)
+    == "fails first at q^121: a(1) * T11(11) = 1 * 12 = 12, but a(11) * a(11) = 1 * 1 = 1"
+}
+
+test "the newform of weight 3 and level 16 needs its character" {
+  source = "q*prod(1 - q^(4n))^6"
+  expect eigenform_verdict(source, "weight 3, level 16, character [0, 1, 0, -1]") == holds
+  expect eigenform_verdict(source, "weight 3, character [0, 1, 0, -1]") == holds
+  expect eigenform_verdict(source, "weight 3, level 16")
+    == "fails first at q^9: a(1) * T3(3) = 1 * 18 = 18, but a(3) * a(3) = 0 * 0 = 0"
+}
+
+test "an eigenform claim agrees with the operators' columns, and with any multiple's" (seed: u64) {
+  var rng = random.new(seed)
+  space = drawn.space(edit rng)
+  source = drawn.spelling(edit rng, drawn.near_eigenform(edit rng, space))
+  rows = drawn.between(edit rng, 1, 40)
+  operators = List.filled_by(rows, i => "column T{i + 1} = hecke({i + 1}, f, {space.words()})")
+  found = results([
+    "rows {rows}",
+    "column f = {source}",
+    operators.join("\n"),
+    "column g = {["-1", "6", "-10^30"][rng.below(3)]}*f",
+    "claim f is an eigenform of {space.words()}",
+    "claim g is an eigenform of {space.words()}",
+  ])
+
+  // Where a(1) * hecke(m, f) and a(m) * f differ.
+  a = found.columns[0].terms.value
+  var differences = List<Int>()
+  for m in 1..a.size {
+    for n, term in found.columns[m].terms.value {
+      if a[1].mul(term) != a[m].mul(a[n]) { differences.push(max(m * n, m)) }
+    }
+  }
+
+  match found.verdicts[0] {
+    :unchecked | :holds(_) =>
+      expect differences.is_empty() and found.verdicts[1] == found.verdicts[0]
+    :refuted(at, _) => {
+      expect at == if a[1].is_zero() { 1 } else { differences.min() }
+      expect found.verdicts[1] is :refuted(same, _) and same == at
+    }
+  }
 }

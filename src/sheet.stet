@@ -2,6 +2,7 @@
 import big { Integer }
 import ./checks { Modulus }
 import ./formula { Formula, Mistake }
+import ./hecke { Space }
 
 pub type Rows = Size where it >= 1
 
@@ -40,16 +41,27 @@ pub fn Column.with_terms(self, take terms: List<Integer>) -> Column {
 
 pub fn Column.line(self) -> Text { "{@name} = {@source}" }
 
-pub type Claim = multiplicative(name: Text) | agree(left: Text, right: Text, modulus: Modulus?)
+pub type Claim =
+  | multiplicative(name: Text)
+  | eigenform(name: Text, Space)
+  | agree(left: Text, right: Text, modulus: Modulus?)
 
-// Reads "f is multiplicative", "f = g" or "f = g mod 691".
+// Reads "f is multiplicative", "f is an eigenform of weight 12", "f = g" or "f = g mod 691".
 pub fn Claim.parse(line: Str) -> Claim {
   spaced = line.replace("=", " = ")
-  match spaced.words().list() {
+  words = spaced.words().list()
+  match words {
     [name, "is", "multiplicative"] => :multiplicative(name)
+    [name, "is", "an", "eigenform", "of", ..] =>
+      :eigenform(name, formula.parse_space(words[5..].join(" ")))
+    [name, "is", "an", "eigenform", ..] => fail Mistake {
+      message: "give a weight, as in {name} is an eigenform of weight 12",
+    }
     [left, "=", right] => :agree(left, right, none)
     [left, "=", right, "mod", number] => :agree(left, right, parse_modulus(number))
-    else => fail Mistake { message: "write f = g, f = g mod 691 or f is multiplicative" }
+    else => fail Mistake {
+      message: "write f = g, f = g mod 691, f is multiplicative or f is an eigenform of weight 12",
+    }
   }
 }
 
@@ -61,6 +73,7 @@ fn parse_modulus(text: Str) -> Modulus {
 pub fn Claim.line(self) -> Text {
   match self {
     :multiplicative(name) => "{name} is multiplicative"
+    :eigenform(name, space) => "{name} is an eigenform of {space.words()}"
     :agree(left, right, none) => "{left} = {right}"
     :agree(left, right, some(modulus)) => "{left} = {right} mod {modulus}"
   }
@@ -69,7 +82,7 @@ pub fn Claim.line(self) -> Text {
 // The names of the columns that it's about.
 pub fn Claim.subjects(self) -> List<Text> {
   match self {
-    :multiplicative(name) => [name]
+    :multiplicative(name) | :eigenform(name, _) => [name]
     :agree(left, right, _) => [left, right]
   }
 }

@@ -63,10 +63,33 @@ test "a weight, level or character that makes no sense is refused with its reaso
   ]
   for (words, reason) in cases {
     expect complaint("column a = hecke(2, q, {words})").starts_with("line 1: {reason}")
+    expect complaint("claim a is an eigenform of {words}").starts_with("line 1: {reason}")
   }
 }
 
-test "a column that only a Hecke operator uses can't be removed" {
+test "an eigenform claim needs a weight, and has nothing after its character" {
+  expect complaint("claim a is an eigenform")
+    == "line 1: give a weight, as in a is an eigenform of weight 12"
+  expect complaint("claim a is an eigenform of")
+    == "line 1: expected a weight, as in weight 12, at the end"
+  expect complaint("claim a is an eigenform of weight 2 level 11")
+    == `line 1: expected a comma or the end of the line before "level 11"`
+}
+
+test "an eigenform claim reads back from its text, whatever its column is called" {
+  name = each("f", "weight", "level", "character", "eigenform", "is")
+  typed = Claim.parse(" {name} is an  eigenform of weight 02,level 1 ,character[0,1,-1,-1,1]")
+  expect typed.line() == "{name} is an eigenform of weight 2, level 1, character [0, 1, -1, -1, 1]"
+  sheet = Sheet.of(9, [Column.parse("{name} = q")], [typed])
+  expect Sheet.parse(sheet.text()) == sheet
+}
+
+test "a column that only a Hecke operator or an eigenform claim uses can't be removed" {
+  claimed = Sheet.parse("column a = q\nclaim a is an eigenform of weight 2")
+  expect claimed.after(:remove_column(0)) fails Mistake {
+    message: `"a is an eigenform of weight 2" needs a column named a`,
+  }
+
   sheet = Sheet.parse("column a = q\ncolumn b = 1 + hecke(2, 3*a, weight 2)")
   expect sheet.after(:remove_column(0)) fails Mistake { message: "b needs a column named a" }
 }

@@ -6,7 +6,7 @@ import ./grid
 
 const page_rows = 10
 const max_claim_lines = 5
-const max_claim_width = 32
+const max_claim_width = 36  // At 80 columns, this leaves room for a verdict that holds.
 const help_text: Str = embed "help.txt"
 const muted = Style { dim: true }
 

@@ -434,6 +434,28 @@ fn mark_and_words(outcome: Outcome) -> (Text, Text) {
   }
 }
 
+// A long claim is cut, to leave room for its verdict.
+fn as_listed(line: Str) -> Text {
+  if line.size <= 36 { line } else { "{line[..35]}…" }
+}
+
+fn is_cut_from(shown: Str, full: Str) -> Bool {
+  shown.strip_suffix("…") is some(start) and full.starts_with(start) and start.size < full.size
+}
+
+test "at 80 columns an eigenform claim shows beside its position, and v shows a longer one" {
+  long = "guess is an eigenform of weight 12, level 15, character [0, 1, -1, -1, 1]"
+  text = "{Sheet.example().text()}claim Delta is an eigenform of weight 12\nclaim {long}"
+  var screen = open(Sheet.parse(text))
+  lines = screen.press("\t{down.repeat(5)}")
+  expect lines.has("✓ Delta is an eigenform of weight 12 holds through q^99, not checked further")
+  expect lines.has(
+    "✗ guess is an eigenform of weight 12,… fails first at q^4: a(1) * T2(2) = 1 * …"
+  )
+  words = "fails first at q^4: a(1) * T2(2) = 1 * -1472 = -1472, but a(2) * a(2) = -24 * -24 = 576"
+  expect dialog_text(screen.frame_after("v")) == (long + words).replace(" ", "")
+}
+
 test "however the list is scrolled, each claim has its own verdict" (seed: u64) {
   var rng = random.new(seed), cursor = Cursor {}
   plain = drawn.sheet(edit rng)
@@ -455,11 +477,12 @@ test "however the list is scrolled, each claim has its own verdict" (seed: u64) 
     expect first <= cursor.claim_index < first + count
     for offset, listed in plain.claims[first..first + count] {
       (mark, words) = mark_and_words(listed.outcome)
-      expect stands_for(lines[offset], "{mark} {listed.line} {words}")
+      full = "{mark} {as_listed(listed.line)} {words}"
+      expect lines[offset] == full or is_cut_from(lines[offset], full)
     }
 
     if cursor.is_in_claims {
-      expect ui.highlighted_text(frame).trim() == plain.claims[cursor.claim_index].line
+      expect ui.highlighted_text(frame).trim() == as_listed(plain.claims[cursor.claim_index].line)
     }
   }
 }
