@@ -9,8 +9,8 @@ pub table Question | title: Str    | hint: Str {
   new_column       | "New column"  | "E4 = 1 + 240*sigma(3)   D = q*prod(1 - q^n)^24   g = [0, 1, -24]"
   edit_column      | "Column"      | "Enter accepts, and Esc leaves it as it was"
   coefficient      | "Coefficient" | "Enter accepts it and moves down, and Esc leaves it as it was"
-  new_claim        | "New claim"   | "f = g   f = g mod 691   f is multiplicative"
-  edit_claim       | "Claim"       | "f = g   f = g mod 691   f is multiplicative"
+  new_claim        | "New claim"   | "f = g   f = g mod 691   f is multiplicative   f is an eigenform of weight 12"
+  edit_claim       | "Claim"       | "f = g   f = g mod 691   f is multiplicative   f is an eigenform of weight 12"
   rows             | "Rows"        | "How many powers of q to work out, from q^0"
   go_to            | "Go to q^"    | "The power to move to"
 }
@@ -181,6 +181,12 @@ pub fn App.claim_multiplicative(edit self) {
 
 pub fn App.start_comparison(edit self) {
   if @selected_column() is some(column) { @ask(:new_claim, "{column.name} = ") }
+}
+
+pub fn App.start_eigenform_claim(edit self) {
+  if @selected_column() is some(column) {
+    @ask(:new_claim, "{column.name} is an eigenform of weight ")
+  }
 }
 
 pub fn App.edit_claim(edit self) {

@@ -85,3 +85,10 @@ test "a long, wide sheet is exported to its last digit" {
   expect lines[lines.size - 1]
     == ["late = s39", "fails", "1009", "1009", "at q^1009: {wrong} is not {sums[39]}"]
 }
+
+test "an eigenform claim's first failure is exported with its figures" {
+  sheet = Sheet.parse(Sheet.example().text() + "claim guess is an eigenform of weight 12")
+  words = "at q^4: a(1) * T2(2) = 1 * 2624 = 2624, but a(2) * a(2) = -24 * -24 = 576"
+  expect csv.rows(to_csv(Results.of(sheet)), ',').last()
+    == ["guess is an eigenform of weight 12", "fails", "4", "4", words]
+}

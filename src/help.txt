@@ -6,6 +6,7 @@ a  e  d    add, edit or delete one       u  undo
 Backspace  erase a guess's last term     x  export as CSV
 m          is a column multiplicative?   q  quit
 c          compare it with another: f = g, or f = g mod 691
+h          is it an eigenform? Passing doesn't show that it's modular
 
 FORMULAS
 sigma(3)                   the sum of d^3 over the divisors d of n
@@ -16,3 +17,6 @@ prod(1 + q^(2n - 1))       any an + b will do
 (f^3 - 2*q*g^-1)/1728      + - * / ^, where a quotient must be whole
 f(q^2)   f[5n+4]           q^2 in place of q; a(5n + 4) at q^n
 deriv(f)                   q df/dq
+hecke(2, f, weight 12)     the Hecke operator T2. Here and after h, a
+                           level and a character may follow the weight:
+                           weight 3, level 16, character [0, 1, 0, -1]

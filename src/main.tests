@@ -207,3 +207,25 @@ test "an export doesn't take the place of a sheet that has yet to be saved" with
     expect exit_code_after(program, "mq") == 0
   })
 }
+
+test "eigenform claims are there after starting again, with the same verdicts" with scenarios {
+  scenarios.run(main, autostart: false, () => {
+    program = launch("")
+    press(program, "r130\raf = q*prod(1 - q^n)^2*prod(1 - q^(11n))^2\rh2, level 11\rh2\r", "q^121")
+    expect exit_code_after(program, "q") == 0
+
+    again = launch("")
+    press(
+      again,
+      "\t{"\x1b[B".repeat(5)}",
+      "f is an eigenform of weight 2, leve…  holds through q^129,",
+    )
+    press(again, "x", "Exported to")
+    expect exit_code_after(again, "q") == 0
+    verdicts = """
+      "f is an eigenform of weight 2, level 11",holds so far,129,,
+      f is an eigenform of weight 2,fails,121,121,"at q^121: a(1) * T11(11) = 1 * 12 = 12, but a(11) * a(11) = 1 * 1 = 1"
+      """
+    expect read_file("coefficients.csv") is some(text) and text.ends_with("{verdicts}\n")
+  })
+}

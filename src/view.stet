@@ -206,6 +206,7 @@ fn claim_keys(edit state: App) {
 fn sheet_keys(edit state: App) {
   if ui.is_pressed(:char('m')) { state.claim_multiplicative() }
   if ui.is_pressed(:char('c')) { state.start_comparison() }
+  if ui.is_pressed(:char('h')) { state.start_eigenform_claim() }
   if ui.is_pressed(:char('r')) { state.ask(:rows) }
   if ui.is_pressed(:char('g')) { state.ask(:go_to) }
   if ui.is_pressed(:char('u')) { state.undo() }

@@ -74,7 +74,7 @@ test "any size of terminal can be drawn on" {
 
 test "a column is added after the cursor, and a q in its formula doesn't quit" {
   var screen = open(Sheet.parse(""))
-  expect screen.press("ed").has("This sheet has no columns yet.")
+  expect screen.press("edh").has("This sheet has no columns yet.")
   lines = screen.press("af = 1/(1 - q)\rah = f^2\r{left}ag = 2*f\r")
   expect lines[0] == "n f g h" and lines[3] == "2 │ 1 2 3" and lines.has("g = 2*f")
   expect not screen.session.has_quit()
@@ -137,6 +137,41 @@ test "m and c make claims about the column under the cursor" {
   expect lines[3] == "2 │ 3✗ 9✗" and screen.state.sheet.claims.size == 3
 }
 
+test "h starts an eigenform claim, which follows the guess that it's about" {
+  var screen = open(Sheet.example().after(:remove_claim(3)))
+  expect screen.press("{right}{right}h").has("New claim Delta is an eigenform of weight")
+  expect screen.press("12\r")
+    .has("✓ Delta is an eigenform of weight 12 holds through q^99, not checked further")
+
+  listed = "guess is an eigenform of weight 12"
+  lines = screen.press("{right}{right}h12\r")
+  expect lines.any(line => line.starts_with("✗ {listed} fails first at q^4:"))
+  expect lines[5] == "4 │ 17520 -532728 -1472 -1472 576✗ 4196353"
+  words = "fails first at q^4: a(1) * T2(2) = 1 * 2624 = 2624, but a(2) * a(2) = -24 * -24 = 576"
+  expect dialog_text(screen.frame_after("\tv")) == (listed + words).replace(" ", "")
+  _ = screen.press("v{up}\r\t{down}\r")
+  expect (screen.state.row, screen.state.column) == (4, 4)
+  expect screen.press("\x7f").has("? {listed} not checked: too few terms are known")
+  expect screen.press("-1472\r").has("✓ {listed} holds through q^4, not checked further")
+}
+
+test "a refused eigenform claim or operator says why, and leaves the sheet as it was" {
+  var screen = open(Sheet.example())
+  start = each("h", "aA = hecke(2, Delta, weight ")
+  (rest, reason) = each(
+    ("", "a weight is a whole number from 1 to 2^56"),
+    ("2, level 0", "a level is a whole number, 1 or more"),
+    (
+      "2, character [0, 1, 1, -1]",
+      "χ(2) has to be 0, since 2 shares a factor with the character's length, 4",
+    ),
+  )
+  expect screen.press("{start}{rest}{if start == "h" { "" } else { ")" }}\r")
+    .join(" ")
+    .contains("Not done: {reason}")
+  expect screen.state.sheet.value == Sheet.example() and screen.state.past.is_empty()
+}
+
 test "Enter on a claim goes to its counterexample" {
   var screen = open(Sheet.example())
   expect screen.press("\t{down.repeat(9)}\r").has("known through q^4 q^4: 576")
@@ -173,6 +208,7 @@ test "an edit changes what's selected, and nothing else" {
     ("{to_column}\x7f", at, ["column g{at} = [{at}, 1]"]),
     ("{to_column}m", 6, [before[6], "claim g{at} is multiplicative"]),
     ("{to_column}cf\r", 6, [before[6], "claim g{at} = f"]),
+    ("{to_column}h4\r", 6, [before[6], "claim g{at} is an eigenform of weight 4"]),
     ("{to_claim}e0\r", 4 + at, ["claim f = f mod {at + 2}0"]),
     ("{to_claim}d", 4 + at, []),
   ]
@@ -184,6 +220,14 @@ test "an edit changes what's selected, and nothing else" {
   expect screen.state.sheet.value.text() == "rows 100\n{after}\n"
   _ = screen.press("u")
   expect screen.state.sheet.value == start
+}
+
+test "an eigenform claim can be edited, and that undone" {
+  var screen = open(Sheet.parse("rows 9\ncolumn s = sigma(1)"))
+  holding = "✓ s is an eigenform of weight 2 holds through q^8, not checked further"
+  expect screen.press("h2\rh2\r").has(holding) and screen.state.sheet.claims.size == 1
+  expect screen.press("\te, level 2\r").any(line => line.contains("fails first at q^4"))
+  expect screen.press("u").has(holding)
 }
 
 test "a long list of claims scrolls" {
@@ -269,7 +313,8 @@ test "the help fits an ordinary terminal, and takes the keys until it's closed" 
 
 const some_keys: List<Text> = [
   "a", "e", "d", "m", "c", "u", "g", "v", "?", "\t", "\r", "\x7f", "\x1b", "\x1b[A", "\x1b[B",
-  "\x1b[C", "\x1b[D", "\x1b[F", "3\r", "-", "r2\r", "ah = g*f\r", "ak = []\r", "cf mod 2\r",
+  "\x1b[C", "\x1b[D", "\x1b[F", "3\r", "-", "r2\r", "ah = g*f\r", "ak = []\r", "cf mod 2\r", "h",
+  "h2\r",
 ]
 
 test "whatever is pressed, the cursors stay on the sheet and undo leads back" (choices: List<u8>) {
