@@ -72,6 +72,17 @@ test "any size of terminal can be drawn on" {
   expect (screen.state.row, screen.state.column) == (99, 1)
 }
 
+test "17 lines have room for a row of the table, a full list of claims and a refused line" {
+  var screen = open(Sheet.example(), (80, 17 - 1))  // main draws the title line
+  lines = screen.press("h4\rh6\rh2, character [0, 1, 2]\r")
+  expect lines[1].starts_with("0 │ 1 1") and lines.has("claims 2 to 6 of 6")
+  expect lines.last_items(3) == [
+    "New claim E4 is an eigenform of weight 2, character [0, 1, 2]",
+    "Not done: χ(2) has to be 1 or -1, since 2 shares no factor with the character's",
+    "length, 3",
+  ]
+}
+
 test "a column is added after the cursor, and a q in its formula doesn't quit" {
   var screen = open(Sheet.parse(""))
   expect screen.press("edh").has("This sheet has no columns yet.")

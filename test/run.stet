@@ -1,6 +1,6 @@
 // Types into the built program, PROGRAM, on a terminal of its own, and checks what it draws. This
-// covers what takes real time or memory: a long calculation, one that would never end, and a large
-// export.
+// covers what takes real time or memory: a long calculation, one that would never end, a large
+// export, and the largest Hecke operator.
 import exec
 import io
 import net
@@ -84,7 +84,22 @@ fn export_with_little_memory() {
   }
 }
 
+fn large_hecke_operators() {
+  io.save("sheet.txt", "rows 200000\ncolumn E4 = 1 + 240*sigma(3)\n")
+  steps: List<(Text, Text)> = [
+    ("", "known through q^199999"),
+    ("h4\r", "E4 is an eigenform of weight 4  holds through q^199999,"),
+    // This needs 2^(2^56 - 1), and can be dropped like any other endless work.
+    ("h72057594037927936\r", "not checked yet"),
+    ("u", "holds through q^199999,"),
+    // The sum of the cubes of the divisors of a million.
+    ("aA = hecke(1000000, E4, weight 4)\r", "known through q^0   q^0: 1152073183367326843"),
+  ]
+  play(steps)
+}
+
 fn main() {
   long_calculations()
   export_with_little_memory()
+  large_hecke_operators()
 }
