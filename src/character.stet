@@ -1,9 +1,28 @@
 // Real Dirichlet characters, each given as a list of its values from 0.
 import big { Integer }
-import ./coprime { is_coprime }
+import ./coprime { are_coprime, is_coprime }
 
-// Only `Character.of` makes one.
+pub spec fn is_real_character(values: [Int]) -> Bool {
+  values.size > 0
+    and every a in 0..values.size { is_zero_or_sign(values, a) }
+    and every a in 0..values.size {
+      every b in 0..values.size { multiplies(values, a, b) }
+    }
+}
+
+// Whether it's 0 if `a` shares a factor with the length, and otherwise 1 or -1.
+pub spec fn is_zero_or_sign(values: [Int], a: Int) -> Bool {
+  0 <= a < values.size and values[a].abs() == if are_coprime(values.size, a) { 1 } else { 0 }
+}
+
+pub spec fn multiplies(values: [Int], a: Int, b: Int) -> Bool {
+  0 <= a < values.size
+    and 0 <= b < values.size
+    and values[a * b % values.size] == values[a] * values[b]
+}
+
 pub type Character { pub readonly values: List<Int> }
+  claim is_real_character(@values)
 
 // Why a list isn't a real Dirichlet character.
 pub type NotCharacter =
@@ -24,10 +43,18 @@ pub NotCharacter is Shown {
 }
 
 pub fn Character.of(entries: [Integer]) -> Character {
+  spec given = entries.map(entry => entry.value())
+
+  claim succeeds == is_real_character(given)
+  claim if succeeds { result.values == given }
+
   length = entries.size
   if length == 0 { fail NotCharacter.empty }
   var values = List<Int>()
   for position, entry in entries {
+    invariant values == given[..position]
+    invariant every a in 0..position { is_zero_or_sign(given, a) }
+
     if is_coprime(length, position) {
       if entry.to_int() is not some(1 | -1) { fail NotCharacter.not_sign(position, length) }
     } else if not entry.is_zero() {
@@ -37,8 +64,15 @@ pub fn Character.of(entries: [Integer]) -> Character {
     values.push(entry.sign())
   }
 
+  prove values == given
   for a in 0..length {
+    invariant every x in 0..a {
+      every y in 0..length { multiplies(values, x, y) }
+    }
+
     for b in a..length {
+      invariant every y in 0..b { multiplies(values, a, y) }
+
       actual = values[a * b % length]
       if actual != values[a] * values[b] {
         fail NotCharacter.not_multiplicative(a, b, actual, (values[a], values[b]))
@@ -49,4 +83,8 @@ pub fn Character.of(entries: [Integer]) -> Character {
   Character { values }
 }
 
-pub fn Character.at(self, d: Size) -> Int { @values[d % @values.size] }
+pub fn Character.at(self, d: Size) -> Int {
+  claim if d == 1 { result == 1 }
+
+  @values[d % @values.size]
+}

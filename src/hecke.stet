@@ -1,7 +1,10 @@
 // Hecke operators, on the known coefficients of a series.
 import big { Integer }
 import ./character { Character }
-import ./coprime { is_coprime }
+import ./coprime { are_coprime, is_coprime }
+import ./series { term }
+
+part lemmas/divisors
 
 pub type Weight = Size where it >= 1
 pub type Level = Integer where it.sign() > 0
@@ -20,18 +23,49 @@ pub fn Space.words(self) -> Text {
   words
 }
 
+pub spec fn chi_of(space: Space, d: Int) -> Int {
+  if space.level is some(level) and not are_coprime(d, level.value()) { return 0 }
+  if space.character is some(character) { character.values[d % character.values.size] } else { 1 }
+}
+
+// What d adds to Tm(n).
+pub spec fn share(a: [Integer], space: Space, m: Int, n: Int, d: Int) -> Int {
+  if d < 1 or m % d != 0 or n % d != 0 { return 0 }
+  chi_of(space, d) * big.power(d, space.weight - 1) * term(a, m * n / (d * d))
+}
+
+pub spec fn shares_through(a: [Integer], space: Space, m: Int, n: Int, last: Int) -> Int {
+  if last < 1 {
+    0
+  } else {
+    shares_through(a, space, m, n, last - 1) + share(a, space, m, n, last)
+  }
+}
+
+// Tm(n), by its definition.
+pub spec fn hecke_term(a: [Integer], space: Space, m: Int, n: Int) -> Int {
+  shares_through(a, space, m, n, m)
+}
+
 fn Space.chi(self, d: Index) -> Int {
+  claim result == chi_of(self, d)
+
   if @level is some(level) and not is_coprime_to_level(d, level) { return 0 }
   if @character is some(character) { character.at(d) } else { 1 }
 }
 
 fn is_coprime_to_level(d: Index, level: Level) -> Bool {
+  claim result == are_coprime(d, level.value())
+
   division = level.div_rem_floor(Integer.from_int(d)) else panic("d isn't 0")
   is_coprime(d, division.remainder.to_int() else panic("the remainder is less than d"))
 }
 
 // The known coefficients of T_m applied to the series. That of q^n is known if a(m * n) is.
 pub fn apply(a: [Integer], space: Space, m: Index) -> List<Integer> {
+  claim every n: Size { (n < result.size) == (m * n < a.size) }
+  claim every n in 0..result.size { result[n].value() == hecke_term(a, space, m, n) }
+
   List.filled_by(a.size.ceil_div(m), n => coefficient(a, space, m, n))
 }
 
@@ -39,10 +73,21 @@ pub fn apply(a: [Integer], space: Space, m: Index) -> List<Integer> {
 pub fn coefficient(a: [Integer], space: Space, m: Index, n: Size) -> Integer {
   require m * n < a.size
 
+  claim result.value() == hecke_term(a, space, m, n)
+
   // Divisors come in pairs, so n = 0 takes about the square root of m steps, and not m.
   common = m.gcd(n)
   var total = Integer.from_int(0), d: Index = 1
+  proof only_common_divisors(a, space, m, n, common, common, m)
   while d * d < common {
+    invariant (d - 1) * (d - 1) < common
+
+    // All that's left is from d to common / d.
+    invariant total.value()
+      == hecke_term(a, space, m, n)
+        - (shares_through(a, space, m, n, common / d) - shares_through(a, space, m, n, d - 1))
+
+    proof next_cofactor(a, space, m, n, common, d)
     if common % d == 0 {
       total = total.add(summand(a, space, m, n, d)).add(summand(a, space, m, n, common / d))
     }
@@ -50,10 +95,15 @@ pub fn coefficient(a: [Integer], space: Space, m: Index, n: Size) -> Integer {
     d += 1
   }
 
+  proof middle_divisor(a, space, m, n, common, d)
   if d * d == common { total.add(summand(a, space, m, n, d)) } else { total }
 }
 
 fn summand(a: [Integer], space: Space, m: Index, n: Size, d: Index) -> Integer {
+  proved require m % d == 0, n % d == 0, m * n < a.size
+
+  claim result.value() == share(a, space, m, n, d)
+
   multiple = a[m * n / (d * d)].mul_int(space.chi(d))
 
   // The power can be huge, so it isn't worked out just to be multiplied by 0.
