@@ -83,8 +83,12 @@ pub fn Character.of(entries: [Integer]) -> Character {
   Character { values }
 }
 
-pub fn Character.at(self, d: Size) -> Int {
-  claim if d == 1 { result == 1 }
+pub fn Character.at(self, d: Size) -> Int { @values[d % @values.size] }
 
-  @values[d % @values.size]
+pub proof fn Character.is_one_at_one(self) {
+  spec one = 1 % @values.size
+
+  claim @values[one] == 1
+
+  prove is_zero_or_sign(@values, one) and multiplies(@values, one, one)
 }

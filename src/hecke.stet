@@ -110,3 +110,52 @@ fn summand(a: [Integer], space: Space, m: Index, n: Size, d: Index) -> Integer {
   if multiple.is_zero() { return multiple }
   multiple.mul(Integer.from_int(d).pow(space.weight - 1))
 }
+
+// Tm(n) = Tn(m)
+pub proof fn is_symmetric(a: [Integer], space: Space, m: Int, n: Int) {
+  require m >= 1, n >= 1
+
+  claim hecke_term(a, space, m, n) == hecke_term(a, space, n, m)
+
+  same_shares(a, space, m, n, max(m, n))
+  no_larger_divisor(a, space, m, n, max(m, n))
+  no_larger_divisor(a, space, n, m, max(m, n))
+}
+
+// T1 changes nothing, since χ(1) is 1.
+pub proof fn first_is_identity(a: [Integer], space: Space, n: Int) {
+  claim hecke_term(a, space, 1, n) == term(a, n)
+
+  if space.character is some(character) { character.is_one_at_one() }
+}
+
+pub proof fn keeps_zero_constant(a: [Integer], space: Space, m: Int, last: Int) {
+  require term(a, 0) == 0
+
+  claim shares_through(a, space, m, 0, last) == 0
+
+  if last >= 1 { keeps_zero_constant(a, space, m, last - 1) }
+}
+
+pub spec fn is_multiple(b: [Integer], a: [Integer], scale: Int) -> Bool {
+  b.size == a.size and every n in 0..a.size { b[n].value() == scale * a[n].value() }
+}
+
+pub proof fn is_linear(
+  a: [Integer],
+  b: [Integer],
+  scale: Int,
+  space: Space,
+  m: Int,
+  n: Int,
+  last: Int,
+) {
+  require is_multiple(b, a, scale)
+
+  claim shares_through(b, space, m, n, last) == scale * shares_through(a, space, m, n, last)
+
+  if last >= 1 {
+    is_linear(a, b, scale, space, m, n, last - 1)
+    prove share(b, space, m, n, last) == scale * share(a, space, m, n, last)
+  }
+}

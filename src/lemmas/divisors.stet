@@ -59,3 +59,17 @@ proof fn middle_divisor(a: [Integer], space: Space, m: Int, n: Int, common: Int,
     only_common_divisors(a, space, m, n, common, common / d, d - 1)
   }
 }
+
+proof fn same_shares(a: [Integer], space: Space, m: Int, n: Int, last: Int) {
+  claim shares_through(a, space, m, n, last) == shares_through(a, space, n, m, last)
+
+  if last >= 1 { same_shares(a, space, m, n, last - 1) }
+}
+
+proof fn no_larger_divisor(a: [Integer], space: Space, m: Int, n: Int, last: Int) {
+  require 1 <= m <= last
+
+  claim shares_through(a, space, m, n, last) == hecke_term(a, space, m, n)
+
+  if last > m { no_larger_divisor(a, space, m, n, last - 1) }
+}
