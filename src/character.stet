@@ -90,5 +90,6 @@ pub proof fn Character.is_one_at_one(self) {
 
   claim @values[one] == 1
 
+  // It isn't 0, and it's its own square.
   prove is_zero_or_sign(@values, one) and multiplies(@values, one, one)
 }

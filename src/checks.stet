@@ -204,8 +204,6 @@ pub fn eigenform(a: [Integer], space: Space) -> Verdict {
   if a.size <= first_test { return :unchecked }
   prove is_test(a, 2, first_test - 2) and test_position(2, first_test - 2) == first_test
   for position in first_test..a.size {
-    invariant passes_below(a, space, position)
-
     if failing_test(a, space, position) is some((m, n)) {
       scaled = (a[1], hecke.coefficient(a, space, m, n))
       return :refuted(position, :wrong_eigenvalue(m, n, scaled, (a[m], a[n])))
@@ -275,7 +273,6 @@ pub proof fn eigenform_ignores_scale(a: [Integer], b: [Integer], scale: Int, spa
   }
 
   prove (term(b, 0) == 0) == (term(a, 0) == 0) and (term(b, 1) == 0) == (term(a, 1) == 0)
-  prove has_known_test(b) == has_known_test(a)
 
   if eigenform(a, space) is :refuted(_, :wrong_eigenvalue(m, n, _, _)) {
     same_test_passes(a, b, scale, space, m, n)

@@ -80,8 +80,6 @@ pub fn coefficient(a: [Integer], space: Space, m: Index, n: Size) -> Integer {
   var total = Integer.from_int(0), d: Index = 1
   proof only_common_divisors(a, space, m, n, common, common, m)
   while d * d < common {
-    invariant (d - 1) * (d - 1) < common
-
     // All that's left is from d to common / d.
     invariant total.value()
       == hecke_term(a, space, m, n)
@@ -118,8 +116,9 @@ pub proof fn is_symmetric(a: [Integer], space: Space, m: Int, n: Int) {
   claim hecke_term(a, space, m, n) == hecke_term(a, space, n, m)
 
   same_shares(a, space, m, n, max(m, n))
-  no_larger_divisor(a, space, m, n, max(m, n))
-  no_larger_divisor(a, space, n, m, max(m, n))
+
+  // The shorter sum gains nothing by running as far as the longer.
+  no_larger_divisor(a, space, min(m, n), max(m, n), max(m, n))
 }
 
 // T1 changes nothing, since χ(1) is 1.
@@ -154,8 +153,5 @@ pub proof fn is_linear(
 
   claim shares_through(b, space, m, n, last) == scale * shares_through(a, space, m, n, last)
 
-  if last >= 1 {
-    is_linear(a, b, scale, space, m, n, last - 1)
-    prove share(b, space, m, n, last) == scale * share(a, space, m, n, last)
-  }
+  if last >= 1 { is_linear(a, b, scale, space, m, n, last - 1) }
 }

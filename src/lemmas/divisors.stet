@@ -40,8 +40,6 @@ proof fn is_partner(common: Int, d: Int, e: Int) {
   require common >= 1, d >= 1, common / (d + 1) < e <= common / d
 
   claim if common % e == 0 { e * d == common }
-
-  prove common / e == d
 }
 
 // Once d has reached the square root, only that can be left.
@@ -51,11 +49,12 @@ proof fn middle_divisor(a: [Integer], space: Space, m: Int, n: Int, common: Int,
   claim shares_through(a, space, m, n, common / d) - shares_through(a, space, m, n, d - 1)
     == if d * d == common { share(a, space, m, n, d) } else { 0 }
 
-  if d * d == common {
-    prove common / d == d
-  } else {
+  if d * d != common {
+    // The two ends have met, or have both passed d - 1, which then isn't a divisor.
     prove d - 2 <= common / d <= d - 1
     prove if common / d == d - 2 { common % (d - 1) != 0 }
+
+    // So nothing lies between them.
     only_common_divisors(a, space, m, n, common, common / d, d - 1)
   }
 }

@@ -56,6 +56,5 @@ proof fn failure_is_found(a: [Integer], space: Space, m: Int, n: Int) {
     if passes_below(a, space, end) { end <= position }
   }
 
-  prove m <= position and n <= position
   prove not passes_at(a, space, position, position + 1)
 }
