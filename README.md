@@ -1,7 +1,8 @@
 # qsheet
 A full-screen terminal sheet for experiments with modular forms, as power series with whole-number
 coefficients. Each column is a series and each row is a power of q. The sheet checks whether a column
-is multiplicative, and whether two columns are equal or congruent, and names the first counterexample.
+is multiplicative or a Hecke eigenform, and whether two columns are equal or congruent, and names the
+first counterexample.
 
 ## Running it
     stet build -o qsheet
@@ -10,6 +11,9 @@ is multiplicative, and whether two columns are equal or congruent, and names the
 
 The sheet is saved at each change, as plain text. `x` exports to coefficients.csv, or to the file
 that `--export` names.
+
+Use a terminal of 80 columns and at least 17 lines. That has room for a row of the table, a full list
+of claims and a message of two lines. The help fits in 24 lines, and scrolls in fewer.
 
     n        E4         E6    Delta        F  guess           s11
     0 │       1          1        0        0      0             0
@@ -30,9 +34,10 @@ that `--export` names.
 | `a`, `e`, `d` | Add, edit or delete a column, or in the list of claims, a claim |
 | a digit or `-`, Backspace | Type a term of a guess, or erase its last term |
 | `m` | Claim that this column is multiplicative |
+| `h` | Claim that it's an eigenform, as in `f is an eigenform of weight 12` |
 | `c` | Compare it with another column, as in `f = g` or `f = g mod 691` |
 | Tab | Switch between the table and the claims. Enter on a claim goes to its counterexample |
-| `v` | View every digit of a cell or a counterexample |
+| `v` | View every digit of a cell or a counterexample, and the whole of a long claim |
 | `r`, `u`, `x`, `?`, `q` | Set the number of rows, undo, export, help, quit |
 
 ## Columns
@@ -49,6 +54,7 @@ Press `a`, and type `NAME = FORMULA`.
 | `P2 = P(q^2)` | q^2 in place of q |
 | `p5 = P[5n+4]` | The series whose coefficient of q^n is P's of q^(5n+4) |
 | `dP = deriv(P)` | q d/dq |
+| `A = hecke(2, Delta, weight 12)` | The Hecke operator T2, applied to any formula |
 
 Every quotient has to be a power series with whole coefficients, so divide last: write `(f + g)/2`
 and not `f/2 + g/2`. For Ramanujan's congruence, add `P`, `p5` and `zero = 0`, move to `p5`, press `c`
@@ -57,6 +63,31 @@ of p5.
 
 The time grows with the square of the rows. The example takes about 0.2 s for 1,000 rows and 13 s for
 10,000. You can go on editing, or undo, while it works.
+
+## Hecke operators and eigenforms
+Both take a weight k, and then a level and a character, which may each be left out:
+
+    A = hecke(3, g, weight 3, level 16, character [0, 1, 0, -1])
+    g is an eigenform of weight 3, level 16, character [0, 1, 0, -1]
+
+The weight and the level are 1 or more. χ(d) is 0 if d shares a factor with the level. Otherwise it's
+the list's entry at d mod its length, counted from 0, or 1 with no list. The list has to be a real
+Dirichlet character: 0 at just the positions that share a factor with its length, 1 or -1 elsewhere,
+and χ(ab) = χ(a)χ(b). The screen waits while that's checked, which takes about 0.1 s for 10,000
+entries and 8 s for 100,000.
+
+In `hecke(m, f, …)`, m is from 1 to 1,000,000. The coefficient of q^n, called Tm(n), is the sum of
+χ(d) · d^(k-1) · a(mn/d²) over every d that divides both m and n. It's blank where a(mn) is blank or
+beyond the last row, so 100 rows of f give 50 of `hecke(2, f, …)`.
+
+An eigenform claim fails at q^1 if a(1) is 0. Otherwise it tests a(1) · Tm(n) = a(m) · a(n) at
+position mn, for every m ≥ 2 and n ≥ 2. Unless a(0) is 0, it also tests n = 0, at position m. So the
+column needn't be scaled to a(1) = 1. It fails at the earliest position where a test does, and quotes
+the one with the smallest m. If none fails it holds through the last known term, and if none could be
+made it's not checked.
+
+**Passing doesn't show that a series is modular.** It shows only that the known coefficients obey
+these relations. With a(0) = 0, no test involves a(p) for a prime p until q^(2p) is known.
 
 ## The export
 One CSV file has three parts, with an empty line between them: the table, each column's definition
@@ -67,7 +98,14 @@ written. Spreadsheets round numbers of more than 15 digits, so import those colu
 For series of any length and integers of any size:
 - **The checks.** A claim is said to hold exactly as far as its coefficients are known, and it's true
   that far. A failure is a real counterexample, and no earlier position has one. The coefficients,
-  remainders and product that its wording quotes are the exact ones.
+  remainders and products that its wording quotes are the exact ones.
+- **Eigenforms.** Every test whose position is known is made, and the one that's quoted has the
+  smallest m that fails there. When the claim holds, a(1) · Tm(n) = a(m) · a(n) for every m and n
+  where both sides are known, including those that have no test. Multiplying the series by a whole
+  number other than 0 changes neither the verdict nor its position.
+- **Hecke operators.** Each coefficient is the sum above, and is given exactly when a(mn) is known. A
+  list is accepted exactly when it's a real Dirichlet character. The reason that's given for refusing
+  one is only tested, as is reading m, the weight, the level and the list from a line.
 - **The arithmetic.** Divisor sums, infinite products, sums, negation, products of two series, powers
   of 0 or more, `f(q^k)`, `f[an+b]` and `deriv` have exactly the coefficients that their definitions
   give, and never go past where the known terms run out. The factors that an infinite product leaves
@@ -96,7 +134,7 @@ Drawn formulas and sheets are compared with a slow model that shares no code wit
   column, the marks on counterexamples, each claim's verdict, and what `v` shows.
 
 Other tests cover:
-- Published coefficients and classical identities.
+- Published coefficients, classical identities, and eigenforms with and without a level or character.
 - That more terms or rows never change a coefficient that a whole formula gave, and that a product's
   first blank really does depend on an unknown term.
 - That reusing columns after an edit gives what starting afresh does, and background work.
@@ -111,7 +149,7 @@ one used is a column's, and that no definition is circular.
 ## The code
 | In src/ | What it has |
 |-|-|
-| series, sources, checks, lemmas/ | The mathematics, with its proofs |
+| series, sources, hecke, character, coprime, checks, lemmas/ | The mathematics, with its proofs |
 | formula, expand | Reading a formula, and turning it into coefficients |
 | sheet, results | What was typed, and what follows from it |
 | app, view, grid | The state of the interface, the screen and its keys |
