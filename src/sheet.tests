@@ -84,6 +84,12 @@ test "an eigenform claim reads back from its text, whatever its column is called
   expect Sheet.parse(sheet.text()) == sheet
 }
 
+test "a long character is saved whole" {
+  entries = "0, 1, 0, -1, ".repeat(511) + "0, 1, 0, -1"
+  text = "rows 9\ncolumn f = q\nclaim f is an eigenform of weight 1, character [{entries}]\n"
+  expect Sheet.parse(text).text() == text
+}
+
 test "a column that only a Hecke operator or an eigenform claim uses can't be removed" {
   claimed = Sheet.parse("column a = q\nclaim a is an eigenform of weight 2")
   expect claimed.after(:remove_column(0)) fails Mistake {
