@@ -1,7 +1,12 @@
 # Notes
 
 ## Open questions
-None.
+- The ticket "Keep the table on screen" keeps figures and verdicts after any change, but rule 5 forbids
+  those of the sheet as it was. So what a change may have altered isn't kept: an edited column, and the
+  columns and claims that depend on it, show dots and "not checked yet". Should their old figures stay
+  too, marked as old? That would need rule 5 to change.
+- For the same reason, "holds through q^99" isn't kept when 100 rows become 200, since the sheet as it
+  is now may fail at q^121. Those words would still be true, though. Should they stay?
 
 ## Rules that must always hold
 1. Every coefficient that I see is the exact integer, however large it is.
@@ -17,6 +22,9 @@ None.
    really fails, and no earlier position has one that does.
 9. Multiplying a column by a whole number other than 0 never changes whether an eigenform claim holds,
    or where it first fails.
+10. Adding a column or a claim never hides a figure or a verdict that was there.
+11. A figure is always under its own column's heading, and a verdict beside its own claim.
+12. Once the work is done, the screen and the export don't depend on what was kept in the meantime.
 
 ## Other rules that a user would notice
 - A column's known coefficients run from q^0 without gaps, so it's blank from its first unknown term
@@ -50,6 +58,10 @@ None.
   of the machine's memory, and one that runs out says so.
 - A number that's too wide for its column has … in place of its middle. A dot is a cell that hasn't
   been worked out yet, and nothing can be exported until all have.
+- While the sheet is being worked out, or after that has stopped, a figure, blank, mark or verdict
+  stays only if the finished work is sure to give the same one. It comes from the last sheet that was
+  finished, so undoing an unfinished edit brings back what that edit hid.
+- A column is known by its name, so a renamed one is new, and shows dots. So does a new copy of another.
 - A new sheet's file isn't written until its first change. `--empty` does nothing to an existing one.
 - If something else changes the sheet's file, it's not overwritten. While the sheet is unsaved for
   any reason, the top line says so, and if it's still unsaved at the end, it's printed and the exit
