@@ -1,6 +1,7 @@
 // The state of the interface, and what the user can do to it. There are no ports here.
 import big { Integer }
 import ./formula { Mistake }
+import ./kept { Kept }
 import ./results { Results }
 import ./sheet { Change, Claim, Column, Sheet }
 
@@ -28,8 +29,11 @@ pub type App {
   pub readonly sheet: Frozen<Sheet>,
   // The sheet before each change, for undo.
   pub readonly past: List<Frozen<Sheet>> = [],
-  // These may be of an earlier sheet. They're private, so only `current_results` can be shown.
+  // These may be of an earlier sheet. They're private, so only `current_results` and `kept` can be
+  // shown.
   latest: Frozen<Results>? = none,
+  // What `latest` says about the sheet as it is now.
+  pub readonly kept: Frozen<Kept>,
   // Why the sheet as it is now couldn't be worked out, if it couldn't.
   pub stop_reason: Text? = none,
   pub readonly row: Size = 0,
@@ -42,9 +46,16 @@ pub type App {
   pub notice: Notice? = none,
 }
 
-pub fn App.new(take start: Sheet) -> App { App { sheet: Frozen.of(start) } }
+pub fn App.new(take start: Sheet) -> App {
+  App { kept: Frozen.of(Kept.of(start, none)), sheet: Frozen.of(start) }
+}
 
-pub fn App.receive(edit self, found: Frozen<Results>) { @latest = found }
+pub fn App.receive(edit self, found: Frozen<Results>) {
+  // The same results are offered again for every frame.
+  if @current_results() is not none { return }
+  @latest = found
+  @kept = Frozen.of(Kept.of(@sheet.value, @latest))
+}
 
 // Returns none until the sheet has been worked out as it is now.
 pub fn App.current_results(self) -> Frozen<Results>? {
@@ -202,8 +213,8 @@ pub fn App.delete_claim(edit self) {
 // Moves to where the selected claim first fails, or else to the last position that was checked.
 pub fn App.visit_claim(edit self) {
   subject = (@selected_claim() else return).subjects()[0]
-  found = @current_results() else return
-  row = match found.verdicts[@claim_index] {
+  finding = @kept.findings[@claim_index] else return
+  row = match finding.verdict {
     :unchecked => 0
     :holds(through) => through
     :refuted(position, _) => position
@@ -218,16 +229,18 @@ pub fn App.visit_claim(edit self) {
 fn App.apply(edit self, take change: Change) {
   changed = @sheet.value.after(change)
   if changed == @sheet.value { return }
-  @past.push(replace(edit @sheet, Frozen.of(changed)))
-  @keep_cursors_inside()
+  @past.push(@sheet)
+  @switch_to(Frozen.of(changed))
 }
 
 pub fn App.undo(edit self) {
-  @sheet = @past.pop() else return @refuse("there's nothing to undo")
-  @keep_cursors_inside()
+  previous = @past.pop() else return @refuse("there's nothing to undo")
+  @switch_to(previous)
 }
 
-fn App.keep_cursors_inside(edit self) {
+fn App.switch_to(edit self, take next: Frozen<Sheet>) {
+  @sheet = next
+  @kept = Frozen.of(Kept.of(@sheet.value, @latest))
   @move_to(@row, @column)
   @select_claim(@claim_index)
 }

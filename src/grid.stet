@@ -1,7 +1,7 @@
 // Draws the table of coefficients, scrolled so that the cursor is in view.
 import extra/tui { Frame, Style }
 import ./app { App }
-import ./results { Results }
+import ./results { Expansion }
 
 const min_column_width = 5
 const max_column_width = 26
@@ -22,11 +22,10 @@ pub fn draw(edit frame: Frame, state: App) {
   }
 
   if state.sheet.columns.is_empty() { return }
-  found = state.current_results()
   left = margin + 2
   room = frame.columns - left - 2
   strips = List.filled_by(state.sheet.columns.size, index => {
-    cells = List.filled_by(height, line => cell_text(found, index, top + line))
+    cells = List.filled_by(height, line => cell_text(state.kept.columns[index], top + line))
     strip(state.sheet.columns[index].name, cells, room - gap)
   })
 
@@ -41,7 +40,7 @@ pub fn draw(edit frame: Frame, state: App) {
     for line, cell in shown.cells {
       row = top + line
       is_cursor = is_selected and row == state.row
-      is_wrong = found is some(current) and current.is_counterexample(index, row)
+      is_wrong = state.kept.is_counterexample(shown.heading, row)
       style = Style {
         color: if is_wrong { :red } else { :usual },
         reverse: is_cursor and state.pane is :grid,
@@ -64,9 +63,9 @@ pub fn draw(edit frame: Frame, state: App) {
 }
 
 // A blank means that the coefficient is unknown, so one that's still to come is a dot.
-fn cell_text(found: Frozen<Results>?, column: Size, row: Size) -> Text {
-  current = found else return "."
-  current.columns[column].digits(row) else ""
+fn cell_text(column: Expansion?, row: Size) -> Text {
+  kept = column else return "."
+  kept.digits(row) else ""
 }
 
 fn strip(heading: Str, take cells: List<Text>, room: Int) -> Strip {

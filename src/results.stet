@@ -108,16 +108,3 @@ pub fn Expansion.summary(self) -> Text {
   known = @terms.value.size
   if known == 0 { "no terms are known" } else { "known through q^{known - 1}" }
 }
-
-// Whether a claim about this column first fails in this row.
-pub fn Results.is_counterexample(self, column: Size, row: Size) -> Bool {
-  for index, outcome in @verdicts {
-    if outcome is :refuted(position, _)
-        and position == row
-        and @sheet.claims[index].subjects().has(@sheet.columns[column].name) {
-      return true
-    }
-  }
-
-  false
-}

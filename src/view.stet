@@ -72,15 +72,19 @@ fn page(edit state: App, title: Str, content: Str) {
 
 // The selected claim or cell, with nothing cut short.
 fn details(state: App) -> Text {
-  found = state.current_results() else return progress(state)
   if state.pane is :claims {
-    selected = state.selected_claim() else return "There are no claims."
-    return "{selected.line()}\n\n{found.descriptions[state.claim_index]}"
+    selected = state.selected_claim() else return once_done(state, "There are no claims.")
+    finding = state.kept.findings[state.claim_index] else return progress(state)
+    return "{selected.line()}\n\n{finding.description}"
   }
 
-  column = state.selected_column() else return "There are no columns."
-  expansion = found.columns[state.column]
+  column = state.selected_column() else return once_done(state, "There are no columns.")
+  expansion = state.kept.columns[state.column] else return progress(state)
   "{column.line()}\n{expansion.summary()}\n\nq^{state.row}: {expansion.digits(state.row) else "blank"}"
+}
+
+fn once_done(state: App, text: Str) -> Text {
+  if state.current_results() is none { progress(state) } else { text }
 }
 
 fn prompt(edit state: App) {
@@ -143,21 +147,15 @@ fn claim_list(state: App) {
   count = min(claims.size, max_claim_lines)
   first = (state.claim_index - count / 2).clamp(0, claims.size - count)
   width = min(claims.map(listed => listed.line().size).max() else 0, max_claim_width)
-  found = state.current_results()
   for index in first..first + count {
-    verdict = found.map(current => current.verdicts[index])
-    (mark, color): (Str, tui.Color) = match verdict {
+    finding = state.kept.findings[index]
+    (mark, color): (Str, tui.Color) = match finding?.verdict {
       some(:holds(_)) => ("✓", :green)
       some(:refuted(_, _)) => ("✗", :red)
       some(:unchecked) | none => ("?", :yellow)
     }
 
-    description = if found is some(current) {
-      current.descriptions[index]
-    } else {
-      "not checked yet"
-    }
-
+    description = finding?.description else "not checked yet"
     is_selected = state.pane is :claims and index == state.claim_index
     title = tui.truncate(claims[index].line(), width).pad_end(width)
     runs: List<Run> = [
