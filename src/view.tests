@@ -664,3 +664,75 @@ test "v shows the cell or the claim that's selected" (seed: u64) {
     _ = screen.frame_after("v{down}")
   }
 }
+
+// Each figure, blank, mark and verdict on a screen that has room for them all, with its place.
+fn readings(frame: tui.Frame) -> Set<Text> {
+  text = frame.text()
+  panes = text.lines().split_where(line => line.starts_with("──"))
+  var seen = Set.of(panes[2].map(line => spaced(line)))
+  seen.retain(line => not line.ends_with("not checked yet") and not line.starts_with("No claims"))
+  headings = panes[0][0]
+  for last in 0..headings.size {
+    name = word_ending_at(headings, last)
+    if headings.get(last + 1) is not none | some(' ') or name is "" | "n" { continue }
+    for row, line in panes[0][1..].filter(line => not line.is_blank()) {
+      cell = word_ending_at(line, last)
+      if cell != "." { _ = seen.add("{name} has {cell} at {row}") }
+      if line.char_list().get(last + 1) == '✗' { _ = seen.add("{name} is marked at {row}") }
+    }
+  }
+
+  seen
+}
+
+const additions: List<Text> = [
+  "ah = g*f\r",
+  "ak = hecke(2, f, weight 2)\r",
+  "ak = f/2\r",
+  "m",
+  "cf\r",
+]
+
+const other_edits: List<Text> = [
+  "e + q\r",
+  "d",
+  "u",
+  "r3\r",
+  "r7\r",
+  "\td\t",
+  "\te mod 2\r\t",
+  "g1\r5\r",
+  "g3\r4\r",
+  "\x7f",
+  left,
+  right,
+  right,
+]
+
+test "while it works, nothing stale is shown, additions hide nothing, and it ends as usual" (
+  seed: u64,
+) {
+  var rng = random.new(seed)
+  text = "rows 5\ncolumn g = [0, 1, 2]\ncolumn f = sigma(1)\ncolumn s = f*g\nclaim g = f"
+  var slow = open_slow(Sheet.parse(text), (100, 20)), quick = open(Sheet.parse(text), (100, 20))
+  var before = readings(slow.frame_after(""))
+  for _ in 0..10 {
+    is_addition = rng.below(3) == 0 and slow.state.sheet.claims.size < max_claim_lines
+    choices = if is_addition { additions } else { other_edits }
+    keys = choices[rng.below(choices.size)]
+    slow.is_slow = rng.below(8) > 0
+    (shown, finished) = (slow.frame_after_edit(keys), quick.frame_after_edit(keys))
+    now = readings(shown)
+    expect readings(finished).has_all(now)
+    if is_addition { expect now.has_all(before) }
+    if not slow.is_slow { expect shown.text() == finished.text() }
+    before = now
+  }
+}
+
+// If the line is refused, this drops it and goes back to the table.
+fn Screen.frame_after_edit(edit self, keys: Str) -> tui.Frame {
+  _ = @frame_after(keys)
+  (@state.mode, @state.pane) = (:browsing, :grid)
+  @frame_after("")
+}
