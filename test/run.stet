@@ -1,6 +1,6 @@
 // Types into the built program, PROGRAM, on a terminal of its own, and checks what it draws. This
 // covers what takes real time or memory: a long calculation, one that would never end, a large
-// export, and the largest Hecke operator.
+// export, the largest Hecke operator, and what stays on screen during slow work.
 import exec
 import io
 import net
@@ -98,8 +98,78 @@ fn large_hecke_operators() {
   play(steps)
 }
 
+const up = "\x1b[A"
+const down = "\x1b[B"
+const right = "\x1b[C"
+const left = "\x1b[D"
+const add_slow_column = "aP = 1/prod(1 - q^n)\r"
+
+// P takes minutes at this size, so it's still being worked out at each later step.
+fn reading_during_slow_work() {
+  text = """
+    rows 100000
+    column s3 = sigma(3)
+    column E4 = 1 + 240*s3
+    column g = [0, 1, 9, 27]
+    claim s3 is multiplicative
+    claim g = s3
+    """
+  io.save("sheet.txt", text)
+  io.remove("coefficients.csv")
+  (holds, fails_first) =
+    ("holds through q^99999, not checked further", "fails first at q^3: 27 is not 28")
+  play([
+    ("", holds),
+    ("x", "Exported to"),
+    (add_slow_column, "Working out 100000 rows…"),
+    ("", "3 │     28✗     .    6720     27✗"),
+    ("", "s3 is multiplicative  {holds}"),
+    ("{right}g99999\r", "99999 │  1038392745572448      .  249214258937387520"),
+    ("v", "q^99999: 249214258937387520"),
+    ("", "known through q^99999"),
+    ("v\t{down}\r", "3 │     28✗     .    6720     27✗"),
+    ("{left}{left}m", "P is multiplicative   not checked yet"),
+    ("\t{up}{up}d\t", "─\n✗ g = s3               {fails_first}"),
+    ("e\x15P = 1/prod(1 + q^n)\r{right}d", "3 │     28✗     .     27✗"),
+    ("u", "3 │     28✗     .    6720     27✗"),
+    ("x", "the table hasn't been worked out yet"),
+  ])
+
+  // Nothing is kept from one run to the next.
+  play([
+    ("", "Working out 100000 rows…"),
+    ("", "3 │      .      .      .      ."),
+    ("", "g = s3               not checked yet"),
+  ])
+
+  before = io.read_text("coefficients.csv")
+  io.remove("coefficients.csv")
+  io.save("sheet.txt", text)
+  play([
+    ("", holds),
+    ("{add_slow_column}x", "the table hasn't been worked out yet"),
+    ("ux", "Exported to"),
+  ])
+  if io.read_text("coefficients.csv") != before { panic("undoing P changed the export") }
+}
+
+// With no limit, this power takes minutes to fill a large machine's memory.
+fn reading_after_memory_runs_out() {
+  io.remove("sheet.txt")
+  steps: List<(Text, Text)> = [
+    ("", "holds through q^99,"),
+    ("abig = 2^72057594037927936\r", "Stopped: the work ran out of memory"),
+    ("", "3 │    6720      .    -122976      252"),
+    ("", "Delta = s11 mod 691      holds through q^99,"),
+    ("", "guess = Delta            fails first at q^4: 576 is not -1472"),
+  ]
+  play(steps, [exec.EnvVar { name: "STET_MEMORY", value: "100M" }])
+}
+
 fn main() {
   long_calculations()
   export_with_little_memory()
   large_hecke_operators()
+  reading_during_slow_work()
+  reading_after_memory_runs_out()
 }
