@@ -61,6 +61,10 @@
 - While the sheet is being worked out, or after that has stopped, a figure, blank, mark or verdict
   stays only if the finished work is sure to give the same one. It comes from the last sheet that was
   finished, so undoing an unfinished edit brings back what that edit hid.
+- When the number of rows changes, a column keeps the rows that both tables have, and a counterexample
+  stays if its row does. A column with `hecke` or `f[an+b]` keeps its figures only if rows are added,
+  and none of its blanks. One with a quotient keeps nothing, since it may turn out undefined, unless
+  the divisor is written as a `prod` or a power of one. The same goes for columns that use them.
 - A column is known by its name, so a renamed one is new, and shows dots. So does a new copy of another.
 - A new sheet's file isn't written until its first change. `--empty` does nothing to an existing one.
 - If something else changes the sheet's file, it's not overwritten. While the sheet is unsaved for

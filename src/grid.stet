@@ -1,7 +1,7 @@
 // Draws the table of coefficients, scrolled so that the cursor is in view.
 import extra/tui { Frame, Style }
 import ./app { App }
-import ./results { Expansion }
+import ./kept { KeptColumn }
 
 const min_column_width = 5
 const max_column_width = 26
@@ -63,9 +63,12 @@ pub fn draw(edit frame: Frame, state: App) {
 }
 
 // A blank means that the coefficient is unknown, so one that's still to come is a dot.
-fn cell_text(column: Expansion?, row: Size) -> Text {
-  kept = column else return "."
-  kept.digits(row) else ""
+fn cell_text(column: KeptColumn?, row: Size) -> Text {
+  match column?.cell(row) {
+    some(:figure(digits)) => digits
+    some(:blank) => ""
+    none => "."
+  }
 }
 
 fn strip(heading: Str, take cells: List<Text>, room: Int) -> Strip {

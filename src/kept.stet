@@ -1,21 +1,43 @@
 // What the screen can show of a sheet, given the last results that were finished. It keeps only
 // what the sheet's own results are sure to repeat, and so all of them once they've come.
 import ./checks { Verdict }
+import ./formula { Formula }
 import ./results { Expansion, Results }
 import ./sheet { Claim, Column, Sheet }
+
+// A column of the earlier results, and how much of it is right for the sheet as it is now.
+pub type KeptColumn { expansion: Expansion, extent: Extent }
+type Extent = whole | first_rows(Size)
+
+pub type Cell = figure(digits: Text) | blank
+
+// Returns none if that row has yet to be worked out.
+pub fn KeptColumn.cell(self, row: Size) -> Cell? {
+  if @extent is :first_rows(count) and row >= count { return none }
+  if @expansion.digits(row) is some(digits) { :figure(digits) } else { :blank }
+}
+
+// Returns none if it's yet to be worked out how far the column is known.
+pub fn KeptColumn.summary(self) -> Text? {
+  if @extent is :whole { @expansion.summary() } else { none }
+}
+
+fn KeptColumn.has_every_figure(self) -> Bool {
+  @extent is not :first_rows(count) or count >= @expansion.known()
+}
 
 pub data Finding { verdict: Verdict, description: Text }
 
 // These are in the sheet's order, and none where there's nothing to show.
 pub type Kept {
-  pub readonly columns: List<Expansion?>,
+  pub readonly columns: List<KeptColumn?>,
   pub readonly findings: List<Finding?>,
   // The column and row of each kept counterexample.
   marks: Set<(Text, Size)>,
 }
 
 pub fn Kept.of(current: Sheet, earlier: Frozen<Results>?) -> Kept {
-  var by_name = Map<Text, Expansion>()
+  var by_name = Map<Text, KeptColumn>()
   for index in current.order {
     column = current.columns[index]
     if kept_column(column, current.rows, by_name, earlier) is some(kept) {
@@ -38,26 +60,98 @@ pub fn Kept.of(current: Sheet, earlier: Frozen<Results>?) -> Kept {
 fn kept_column(
   column: Column,
   rows: Size,
-  others: Map<Text, Expansion>,
+  others: Map<Text, KeptColumn>,
   earlier: Frozen<Results>?,
-) -> Expansion? {
+) -> KeptColumn? {
   before = try earlier
   position = try before.sheet.columns.find_where(other => other.name == column.name)
-  is_unchanged = before.sheet.rows == rows
-    and before.sheet.columns[position].formula == column.formula
-    and column.formula.inputs().all(name => others.has(name))
-  if is_unchanged { before.columns[position] } else { none }
+  expansion = before.columns[position]
+  if before.sheet.columns[position].formula != column.formula { return none }
+
+  var inputs = List<KeptColumn>()
+  for name in column.formula.inputs() { inputs.push(try others.get(name)) }
+  if rows == before.sheet.rows and inputs.all(input => input.extent is :whole) {
+    return KeptColumn { expansion, extent: :whole }
+  }
+
+  var count = min(rows, before.sheet.rows)
+  match reach(column.formula) {
+    :earlier_rows => for input in inputs {
+      if input.extent is :first_rows(sure) { count = min(count, sure) }
+    }
+    // More terms never change a figure, but they may fill a blank, and fewer may leave one.
+    :later_rows if rows >= before.sheet.rows and inputs.all(input => input.has_every_figure()) =>
+      count = expansion.known()
+    :later_rows | :every_row => return none
+  }
+
+  // A column is blank from its first blank on.
+  KeptColumn {
+    expansion,
+    extent: if expansion.known() < count { :whole } else { :first_rows(count) },
+  }
+}
+
+// Which rows can affect a formula's cell, from the fewest to the most. A quotient depends on every
+// row, since one term that isn't whole leaves the column undefined.
+type Reach = earlier_rows | later_rows | every_row
+
+fn reach(source: Formula) -> Reach {
+  match source {
+    :number(_) | :q | :column(_) | :guess(_) | :divisor_sum(_, _) | :infinite_product(_, _) =>
+      :earlier_rows
+    :negated(inner) | :stretched(inner, _) | :derivative(inner) => reach(inner)
+    :extracted(inner, _) | :hecke(_, inner, _) => wider(reach(inner), :later_rows)
+    :power(base, exponent) => if exponent < 0 { divisor_reach(base) } else { reach(base) }
+    :chain(first, rest) => {
+      var widest = reach(first)
+      for (operator, operand) in rest {
+        widest =
+          wider(widest, if operator is :divide { divisor_reach(operand) } else { reach(operand) })
+      }
+
+      widest
+    }
+  }
+}
+
+// An infinite product starts with 1, so a quotient by it, or by a power of it, is always whole.
+fn divisor_reach(divisor: Formula) -> Reach {
+  match divisor {
+    :infinite_product(_, _) => :earlier_rows
+    :power(base, _) => divisor_reach(base)
+    else => :every_row
+  }
+}
+
+fn wider(left: Reach, right: Reach) -> Reach {
+  if Int(left) > Int(right) { left } else { right }
 }
 
 fn kept_finding(
   listed: Claim,
-  columns: Map<Text, Expansion>,
+  columns: Map<Text, KeptColumn>,
   earlier: Frozen<Results>?,
 ) -> Finding? {
   before = try earlier
   position = try before.sheet.claims.find(listed)
-  if not listed.subjects().all(name => columns.has(name)) { return none }
-  Finding { verdict: before.verdicts[position], description: before.descriptions[position] }
+  verdict = before.verdicts[position]
+  for name in listed.subjects() {
+    subject = try columns.get(name)
+    if subject.extent is :first_rows(count) and not is_settled_by(verdict, count) { return none }
+  }
+
+  Finding { verdict, description: before.descriptions[position] }
+}
+
+// Whether that many rows decide the verdict, whatever follows them.
+fn is_settled_by(verdict: Verdict, rows: Size) -> Bool {
+  match verdict {
+    :unchecked => false
+    // The next row has the blank where the check stopped.
+    :holds(through) => through + 1 < rows
+    :refuted(position, _) => position < rows
+  }
 }
 
 // Whether a claim about this column first fails in this row.

@@ -27,7 +27,15 @@ fn drawn_change(edit rng: Rng, current: Sheet) -> Change {
 fn expect_nothing_stale(kept: Kept, current: Sheet) {
   afresh = Results.of(current)
   for index, column in kept.columns {
-    if column is some(expansion) { expect expansion == afresh.columns[index] }
+    (shown, expansion) = (column else continue, afresh.columns[index])
+    if shown.summary() is some(summary) { expect summary == expansion.summary() }
+    for row in 0..current.rows {
+      match shown.cell(row) {
+        some(:figure(digits)) => expect expansion.digits(row) == digits
+        some(:blank) => expect expansion.digits(row) is none
+        none => {}
+      }
+    }
   }
 
   for index, finding in kept.findings {
@@ -46,4 +54,45 @@ test "after any edits, what's kept is what the finished work gives" (seed: u64) 
     current = current.after(drawn_change(edit rng, current)) catch formula.Mistake(_) { continue }
     expect_nothing_stale(Kept.of(current, finished), current)
   }
+}
+
+test "with any other number of rows, what's kept is what the finished work gives" (seed: u64) {
+  var rng = random.new(seed)
+  start = Sheet.parse(drawn.sheet(edit rng).text())
+  finished = Frozen.of(Results.of(start))
+  for rows in [1, max(start.rows - 1, 1), start.rows + 1, drawn.between(edit rng, 1, 40)] {
+    current = start.after(:set_rows(rows))
+    expect_nothing_stale(Kept.of(current, finished), current)
+  }
+}
+
+// The last column's cells once the sheet has gone from one text to the other, with _ for a blank.
+fn cells_kept(before: Str, after: Str) -> Text {
+  current = Sheet.parse(after)
+  kept = Kept.of(current, Frozen.of(Results.of(Sheet.parse(before))))
+  expect_nothing_stale(kept, current)
+  List
+    .filled_by(current.rows, row => match kept.columns[kept.columns.size - 1]?.cell(row) {
+      some(:figure(digits)) => digits
+      some(:blank) => "_"
+      none => "."
+    })
+    .join(" ")
+}
+
+test "a column keeps the cells that a change of rows can't alter" {
+  // The formula, and what it keeps when 4 rows become 6, and when they become 2.
+  (source, with_more, with_fewer) = each(
+    ("1 + 2*s^2", "1 0 2 12 . .", "1 0"),
+    ("1/prod(1 - q^n)", "1 1 2 3 . .", "1 1"),
+    ("prod(1 - q^n)^-1/prod(1 - q^n)^2", "1 3 9 22 . .", "1 3"),
+    ("[5, 6] + s", "5 7 _ _ _ _", "5 7"),
+    ("s[2n]", "0 3 . . . .", ". ."),
+    ("hecke(2, s, weight 2)", "0 3 . . . .", ". ."),
+    // This one is whole until q^4.
+    ("(2*s + q^4)/2", ". . . . . .", ". ."),
+  )
+  columns = "column s = sigma(1)\ncolumn f = {source}"
+  expect cells_kept("rows 4\n{columns}", "rows 6\n{columns}") == with_more
+  expect cells_kept("rows 4\n{columns}", "rows 2\n{columns}") == with_fewer
 }

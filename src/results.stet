@@ -103,8 +103,11 @@ pub fn Expansion.digits(self, row: Size) -> Text? {
   @decimals.value.get(row)
 }
 
+// How many coefficients are known.
+pub fn Expansion.known(self) -> Size { @terms.value.size }
+
 pub fn Expansion.summary(self) -> Text {
   if @problem is some(problem) { return "undefined: {problem}" }
-  known = @terms.value.size
+  known = @known()
   if known == 0 { "no terms are known" } else { "known through q^{known - 1}" }
 }

@@ -79,8 +79,10 @@ fn details(state: App) -> Text {
   }
 
   column = state.selected_column() else return once_done(state, "There are no columns.")
-  expansion = state.kept.columns[state.column] else return progress(state)
-  "{column.line()}\n{expansion.summary()}\n\nq^{state.row}: {expansion.digits(state.row) else "blank"}"
+  kept = state.kept.columns[state.column] else return progress(state)
+  cell = kept.cell(state.row) else return progress(state)
+  words = if cell is :figure(digits) { digits } else { "blank" }
+  "{column.line()}\n{kept.summary() else progress(state)}\n\nq^{state.row}: {words}"
 }
 
 fn once_done(state: App, text: Str) -> Text {

@@ -199,6 +199,24 @@ test "a new column doesn't get the figures of one that had its name or its formu
   expect screen.press("{right}da{added}\r")[4] == "3 │ 28✗ . 27✗ ."
 }
 
+test "with more rows, the old ones and a counterexample stay, but not how far a claim holds" {
+  var screen = while_p_is_worked_out()
+  lines = screen.press("r200\r{right}g99\r")
+  expect lines.has("99 │ 1008324 . 241997760") and lines.has("100 │ . . .")
+  expect lines.has(g_fails) and lines.has("? s3 is multiplicative not checked yet")
+  working = "Workingout200rows…Youcangoonediting,orundo(u)."
+  expect dialog_text(screen.frame_after("v")) == "E4=1+240*s3{working}q^99:241997760"
+  expect dialog_text(screen.frame_after("v{down}v")) == working
+}
+
+test "with fewer rows, a counterexample stays only if it's still in the table" {
+  var screen = while_p_is_worked_out()
+  expect screen.press("r4\r").has(g_fails)
+  lines = screen.press("r3\r\t{down}\r")
+  expect lines[3] == "2 │ 9 . 2160 9" and lines.has("? g = s3 not checked yet")
+  expect screen.state.pane is :claims
+}
+
 test "the table and the verdicts stay if the work stops" {
   var screen = open_slow(Sheet.example())
   before = screen.press("").last_items(6)[..4].join("\n")
