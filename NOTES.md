@@ -65,6 +65,8 @@
   stays if its row does. A column with `hecke` or `f[an+b]` keeps its figures only if rows are added,
   and none of its blanks. One with a quotient keeps nothing, since it may turn out undefined, unless
   the divisor is written as a `prod` or a power of one. The same goes for columns that use them.
+- An edited guess keeps the terms above the first that changed. Columns that use it keep those rows
+  too, with the same exceptions: adding terms is like adding rows. Any other new formula keeps nothing.
 - A column is known by its name, so a renamed one is new, and shows dots. So does a new copy of another.
 - A new sheet's file isn't written until its first change. `--empty` does nothing to an existing one.
 - If something else changes the sheet's file, it's not overwritten. While the sheet is unsaved for

@@ -66,7 +66,12 @@ fn kept_column(
   before = try earlier
   position = try before.sheet.columns.find_where(other => other.name == column.name)
   expansion = before.columns[position]
-  if before.sheet.columns[position].formula != column.formula { return none }
+  previous = before.sheet.columns[position].formula
+  var count = min(rows, before.sheet.rows)
+  if previous != column.formula {
+    same_terms = try terms_in_common(previous, column.formula)
+    return KeptColumn { expansion, extent: :first_rows(min(count, same_terms)) }
+  }
 
   var inputs = List<KeptColumn>()
   for name in column.formula.inputs() { inputs.push(try others.get(name)) }
@@ -74,7 +79,6 @@ fn kept_column(
     return KeptColumn { expansion, extent: :whole }
   }
 
-  var count = min(rows, before.sheet.rows)
   match reach(column.formula) {
     :earlier_rows => for input in inputs {
       if input.extent is :first_rows(sure) { count = min(count, sure) }
@@ -90,6 +94,14 @@ fn kept_column(
     expansion,
     extent: if expansion.known() < count { :whole } else { :first_rows(count) },
   }
+}
+
+// How many terms two guesses share before they differ, or none unless both are guesses.
+fn terms_in_common(left: Formula, right: Formula) -> Size? {
+  (:guess(a), :guess(b)) = (left, right) else return none
+  var count = 0
+  while count < min(a.size, b.size) and a[count] == b[count] { count += 1 }
+  count
 }
 
 // Which rows can affect a formula's cell, from the fewest to the most. A quotient depends on every

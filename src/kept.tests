@@ -66,10 +66,10 @@ test "with any other number of rows, what's kept is what the finished work gives
   }
 }
 
-// The last column's cells once the sheet has gone from one text to the other, with _ for a blank.
-fn cells_kept(before: Str, after: Str) -> Text {
-  current = Sheet.parse(after)
-  kept = Kept.of(current, Frozen.of(Results.of(Sheet.parse(before))))
+// The last column's cells that are kept after the change, with _ for a blank.
+fn cells_kept(start: Sheet, change: Change) -> Text {
+  current = start.after(change)
+  kept = Kept.of(current, Frozen.of(Results.of(start)))
   expect_nothing_stale(kept, current)
   List
     .filled_by(current.rows, row => match kept.columns[kept.columns.size - 1]?.cell(row) {
@@ -92,7 +92,45 @@ test "a column keeps the cells that a change of rows can't alter" {
     // This one is whole until q^4.
     ("(2*s + q^4)/2", ". . . . . .", ". ."),
   )
-  columns = "column s = sigma(1)\ncolumn f = {source}"
-  expect cells_kept("rows 4\n{columns}", "rows 6\n{columns}") == with_more
-  expect cells_kept("rows 4\n{columns}", "rows 2\n{columns}") == with_fewer
+  start = Sheet.parse("rows 4\ncolumn s = sigma(1)\ncolumn f = {source}")
+  expect cells_kept(start, :set_rows(6)) == with_more
+  expect cells_kept(start, :set_rows(2)) == with_fewer
+}
+
+test "a guess, and what uses it, keeps the cells that its new terms can't alter" {
+  // The formula, and what it keeps when a term is added to [1, 2, 4], changed or erased.
+  (source, if_added, if_changed, if_erased) = each(
+    ("g", "1 2 4 . .", "1 . . . .", "1 2 . . ."),
+    ("g^2", "1 4 12 . .", "1 . . . .", "1 4 . . ."),
+    ("g + [7]", "8 _ _ _ _", "8 . . . .", "8 _ _ _ _"),
+    ("g[2n]", "1 4 . . .", ". . . . .", ". . . . ."),
+    ("(g - 1)/2", ". . . . .", ". . . . .", ". . . . ."),
+  )
+  start = Sheet.parse("rows 5\ncolumn g = [1, 2, 4]\ncolumn f = {source}")
+  expect cells_kept(start, :replace_column(0, Column.parse("g = [1, 2, 4, 7]"))) == if_added
+  expect cells_kept(start, :replace_column(0, Column.parse("g = [1, 3, 4]"))) == if_changed
+  expect cells_kept(start, :replace_column(0, Column.parse("g = [1, 2]"))) == if_erased
+}
+
+test "whatever is typed into a guess, what's kept is what the finished work gives" (seed: u64) {
+  var rng = random.new(seed)
+  terms = drawn.small_terms(edit rng, rng.below(12))
+  rest = """
+    column e = {drawn.spelling(edit rng, drawn.expression(edit rng, ["g"], 2))}
+    column f = {drawn.spelling(edit rng, drawn.expression(edit rng, ["e", "g"], 2))}
+    column same = {terms}
+    claim g = same
+    claim e = f mod 2
+    claim f is multiplicative
+    claim g is an eigenform of weight 1
+    """
+  rows = drawn.between(edit rng, 1, 14)
+  finished = Frozen.of(Results.of(Sheet.parse("rows {rows}\ncolumn g = {terms}\n{rest}")))
+  for _ in 0..6 {
+    at = rng.below(terms.size + 1)
+    typed = terms[..at] + drawn.small_terms(edit rng, rng.below(4))
+    now = if rng.below(3) == 0 { drawn.between(edit rng, 1, 14) } else { rows }
+    current = Sheet.parse("rows {now}\ncolumn g = {typed}\n{rest}")
+    expect_nothing_stale(Kept.of(current, finished), current)
+  }
 }

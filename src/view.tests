@@ -217,6 +217,15 @@ test "with fewer rows, a counterexample stays only if it's still in the table" {
   expect screen.state.pane is :claims
 }
 
+test "typing a guess leaves the terms above it, and a counterexample among them" {
+  var screen = while_p_is_worked_out()
+  var lines = screen.press("{right}{right}g4\r73\r")
+  expect lines[4..6] == ["3 │ 28✗ . 6720 27✗", "4 │ 73 . 17520 ."] and lines.has(g_fails)
+  lines = screen.press("g3\r28\r")
+  expect lines[3..5] == ["2 │ 9 . 2160 9", "3 │ 28 . 6720 ."]
+  expect lines.has(s3_holds) and lines.has("? g = s3 not checked yet")
+}
+
 test "the table and the verdicts stay if the work stops" {
   var screen = open_slow(Sheet.example())
   before = screen.press("").last_items(6)[..4].join("\n")
