@@ -45,6 +45,7 @@ pub type App {
   // It's shown until the next key.
   pub notice: Notice? = none,
 }
+  claim identical(@kept.value, Kept.of(@sheet.value, @latest))
 
 pub fn App.new(take start: Sheet) -> App {
   App { kept: Frozen.of(Kept.of(start, none)), sheet: Frozen.of(start) }

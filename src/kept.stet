@@ -36,9 +36,36 @@ pub type Kept {
   marks: Set<(Text, Size)>,
 }
 
+spec fn is_own_column(expansion: Expansion, name: Str, earlier: Frozen<Results>?) -> Bool {
+  before = earlier else return false
+  any at, column in before.sheet.columns { column.name == name and before.columns[at] == expansion }
+}
+
+spec fn is_own_finding(finding: Finding, listed: Claim, earlier: Frozen<Results>?) -> Bool {
+  before = earlier else return false
+  any at, other in before.sheet.claims {
+    other == listed
+      and before.verdicts[at] == finding.verdict
+      and before.descriptions[at] == finding.description
+  }
+}
+
 pub fn Kept.of(current: Sheet, earlier: Frozen<Results>?) -> Kept {
+  claim result.columns.size == current.columns.size and result.findings.size == current.claims.size
+  claim every at, column in result.columns {
+    if column is some(kept) {
+      is_own_column(kept.expansion, current.columns[at].name, earlier)
+    }
+  }
+
+  claim every at, finding in result.findings {
+    if finding is some(kept) { is_own_finding(kept, current.claims[at], earlier) }
+  }
+
   var by_name = Map<Text, KeptColumn>()
   for index in current.order {
+    invariant every name, kept in by_name { is_own_column(kept.expansion, name, earlier) }
+
     column = current.columns[index]
     if kept_column(column, current.rows, by_name, earlier) is some(kept) {
       by_name[column.name] = kept
@@ -63,6 +90,8 @@ fn kept_column(
   others: Map<Text, KeptColumn>,
   earlier: Frozen<Results>?,
 ) -> KeptColumn? {
+  claim if result is some(kept) { is_own_column(kept.expansion, column.name, earlier) }
+
   before = try earlier
   position = try before.sheet.columns.find_where(other => other.name == column.name)
   expansion = before.columns[position]
@@ -145,6 +174,8 @@ fn kept_finding(
   columns: Map<Text, KeptColumn>,
   earlier: Frozen<Results>?,
 ) -> Finding? {
+  claim if result is some(finding) { is_own_finding(finding, listed, earlier) }
+
   before = try earlier
   position = try before.sheet.claims.find(listed)
   verdict = before.verdicts[position]
