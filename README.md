@@ -62,7 +62,26 @@ and complete the line to `p5 = zero mod 5`. It holds through q^19, because 100 r
 of p5.
 
 The time grows with the square of the rows. The example takes about 0.2 s for 1,000 rows and 13 s for
-10,000. You can go on editing, or undo, while it works.
+10,000.
+
+## While it's being worked out
+You can go on reading, editing or undoing while it works. The table keeps its figures, blanks and
+marks, and the claims their verdicts, through further changes and even if the work runs out of memory.
+Scrolling, `v` and Enter on a claim work on them as usual. The export waits for the whole table.
+
+What stays is never out of date. So whatever a change may have altered is a dot, or reads "not checked
+yet", as a new column or claim does.
+
+| After you | What stays |
+|-|-|
+| Add or delete a column or a claim, or edit a claim | Everything else |
+| Edit a column's formula or name | The other columns and claims, unless they depend on it |
+| Type or erase a term of a guess | Those, and also the rows above that term, with any counterexample there |
+| Change the number of rows | The rows that were there, with their counterexamples, but not "holds through" the last row |
+| Undo a change that's still being worked out | All that was there before it |
+
+In the third and fourth cases, a column with a quotient, `hecke` or `f[an+b]` may keep less, since its
+cells depend on later rows. NOTES.md has the details.
 
 ## Hecke operators and eigenforms
 Both take a weight k, and then a level and a character, which may each be left out:
@@ -117,8 +136,11 @@ For series of any length and integers of any size:
   or a power could change. A later term may show that a quotient isn't whole, but only at a position
   that was blank.
 - **Digits and old results.** The digits that a column keeps for a cell are its coefficient's, and an
-  unknown coefficient has none. The interface hands the screen and the export only results that
-  are labeled with the current sheet. That the columns reused in them are up to date is only tested.
+  unknown coefficient has none. The interface hands the export only results that are labeled with
+  the current sheet. That the columns reused in them are up to date is only tested.
+- **What stays on screen.** It's chosen again for each change and undo. A column that's kept comes
+  from the column of the same name in the last finished results, and a verdict from the same claim.
+  How much is kept, that it's still right, and where it's drawn are only tested.
 
 Each proof is about one operation. So for `Delta = q*prod(1 - q^n)^24`, the infinite product, its 24th
 power and the product with q are each proved, and it's only tested that the formula is read as those
@@ -138,6 +160,8 @@ Other tests cover:
 - That more terms or rows never change a coefficient that a whole formula gave, and that a product's
   first blank really does depend on an unknown term.
 - That reusing columns after an edit gives what starting afresh does, and background work.
+- That what stays on screen after drawn edits is what the finished work gives, that adding a column or
+  a claim hides nothing, and that the finished screen is the same as if there had been no wait.
 - The keys and undo, that an edit changes only what's selected, and that the screen says when a typed
   term replaces another.
 - Saving, with a failing disk, a power cut or a second copy of the program.
@@ -151,7 +175,7 @@ one used is a column's, and that no definition is circular.
 |-|-|
 | series, sources, hecke, character, coprime, checks, lemmas/ | The mathematics, with its proofs |
 | formula, expand | Reading a formula, and turning it into coefficients |
-| sheet, results | What was typed, and what follows from it |
+| sheet, results, kept | What was typed, what follows from it, and what stays on screen until that's ready |
 | app, view, grid | The state of the interface, the screen and its keys |
 | calculator, sheet_file, export, main | Background work, the two files, and starting up |
 | model.tests, drawn.tests | The slow model, and the random formulas and sheets that it's tried on |
