@@ -52,6 +52,8 @@ proof fn middle_divisor(a: [Integer], space: Space, m: Int, n: Int, common: Int,
   if d * d != common {
     // The two ends have met, or have both passed d - 1, which then isn't a divisor.
     prove d - 2 <= common / d <= d - 1
+
+    // This is the second of those cases.
     prove if common / d == d - 2 { common % (d - 1) != 0 }
 
     // So nothing lies between them.
