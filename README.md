@@ -115,9 +115,9 @@ written. Spreadsheets round numbers of more than 15 digits, so import those colu
 
 ## What's proved
 For series of any length and integers of any size:
-- **The checks.** A claim is said to hold exactly as far as its coefficients are known, and it's true
-  that far. A failure is a real counterexample, and no earlier position has one. The coefficients,
-  remainders and products that its wording quotes are the exact ones.
+- **The checks.** When a claim "holds through" a position, that's the last one where its coefficients
+  are known, and it's true that far. A failure is a real counterexample, and no earlier position has
+  one. The coefficients, remainders and products that a failure quotes are exact.
 - **Eigenforms.** Every test whose position is known is made, and the one that's quoted has the
   smallest m that fails there. When the claim holds, a(1) · Tm(n) = a(m) · a(n) for every m and n
   where both sides are known, including those that have no test. Multiplying the series by a whole
@@ -127,25 +127,26 @@ For series of any length and integers of any size:
   one is only tested, as is reading m, the weight, the level and the list from a line.
 - **The arithmetic.** Divisor sums, infinite products, sums, negation, products of two series, powers
   of 0 or more, `f(q^k)`, `f[an+b]` and `deriv` have exactly the coefficients that their definitions
-  give, and never go past where the known terms run out. The factors that an infinite product leaves
-  out couldn't change a coefficient that's given. That a product isn't blank too soon is only tested.
-- **Division.** A quotient that's given, multiplied by the divisor, agrees with the dividend for as
-  many terms as it has. One is refused only for the reasons in NOTES.md, and if it's refused as not
-  whole, no series with whole coefficients would do.
-- **Unknown terms.** However its operands go on, no coefficient that's given for a product, a quotient
-  or a power could change. A later term may show that a quotient isn't whole, but only at a position
-  that was blank.
-- **Digits and old results.** The digits that a column keeps for a cell are its coefficient's, and an
-  unknown coefficient has none. The interface hands the export only results that are labeled with
-  the current sheet. That the columns reused in them are up to date is only tested.
-- **What stays on screen.** It's chosen again for each change and undo. A column that's kept comes
-  from the column of the same name in the last finished results, and a verdict from the same claim.
-  How much is kept, that it's still right, and where it's drawn are only tested.
+  give. The factors that an infinite product leaves out couldn't change any of them.
+- **Division.** A quotient, multiplied by the divisor, agrees with the dividend for as many terms as
+  it has. It's refused only for the reasons in NOTES.md, and if it's refused as not whole, no series
+  with whole coefficients would do. The fraction that the refusal quotes is only tested.
+- **Unknown terms.** No coefficient that these operations give could be changed by a term that isn't
+  known yet. But such a term may show that a quotient isn't whole further on, and then its whole column
+  becomes undefined. That a product, a power or a quotient isn't blank too soon is only tested.
+- **Digits.** The digits that are worked out for a cell are exactly its coefficient's, and an unknown
+  coefficient has none.
+- **What stays on screen.** It's chosen afresh after each change and undo. Figures that stay come from
+  the earlier column of the same name, and a verdict from the same claim. How much stays, and that it's
+  still right, are only tested.
 
-Each proof is about one operation. So for `Delta = q*prod(1 - q^n)^24`, the infinite product, its 24th
-power and the product with q are each proved, and it's only tested that the formula is read as those
-three steps. The proofs rely on the claims of Stet's library of big integers, and say nothing about a
-calculation that runs out of memory.
+Each proof is about one step, and joining the steps is only tested. So for
+`Delta = q*prod(1 - q^n)^24`, the infinite product, its 24th power and the product with q are each
+proved, but not that the formula is read as those three. Nor is it proved that the screen and the
+export are up to date after an edit, or put each figure and verdict in the right place.
+
+The proofs rely on the claims of Stet's library of big integers, and say nothing about a calculation
+that runs out of memory.
 
 ## What's only tested
 Drawn formulas and sheets are compared with a slow model that shares no code with the program:
