@@ -37,3 +37,43 @@ Each of these was seen, and may be what's wanted. The worst is first.
 6. **Should a link to a sheet that isn't saved yet be noticed?** NOTES.md names this gap. If sheet.txt
    is a link to a missing coefficients.csv, `x` writes the table there without asking. Edits are then
    NOT SAVED and are printed at the end, and the next start refuses the file until it's removed.
+
+## 2027-01-07, at 812aaf7
+**No bug was found.** This review looked where the one above didn't, on the built program in a terminal:
+- 83 columns and 279 claims at 1,500 rows, entered by the keys: eta quotients, q·j, a Hecke operator, a
+  level and a modulus of over 40 digits, columns named `is`, `mod` or `weight`, and 60 guesses with planted
+  mistakes. Every exported cell and first failure matched a separate calculation, also after a restart.
+- 300 drawn runs of keys, each typed singly and then in one burst. The screen, sheet and export were the
+  same both ways. In 100 more, undoing everything brought back the first sheet and export.
+- SIGKILL while typing, 100 times. The sheet was always whole, and the next run could save it. Also four
+  other signals with an unsaved sheet, a closed terminal, and Ctrl-Z with a resize in mid-line.
+- Writes that fail part way (under a limit on file size), a hard link, a renamed folder, options in any
+  order, devices and pipes as files, and pastes with line breaks or text that isn't ASCII.
+- Dropping or quitting in the middle of one huge number, 3,000 columns in a chain, operators nested 199
+  deep, and 5,000 terms typed in one run. Again, the machine's own memory was never filled.
+
+### For the owner to decide
+The six questions above are still open. Each of these was seen too, and may be what's wanted. The worst
+is first.
+
+7. **Should Enter in the table open the formula, when it also ends each typed term?** On the example, go
+   to q^6 of `guess`, one row too low, and type `-6048`, Enter, `-16744`, Enter. The first number is
+   refused, but Enter clears the refusal and opens the formula, and the second number is added to its end.
+   The sheet is saved with `guess = [0, 1, -24, 252, 576]-16744`, which "fails first at q^0". Pressing
+   Enter twice between two terms does the same. It's all on screen and `u` undoes it, but someone who is
+   copying terms from a book won't be looking.
+8. **Should `u` say what it undid?** On the example, type 4830 and -6048 as the next terms of `guess`, and
+   press Left and End. Now `u` leaves the screen exactly as it was, and so does a second `u`. Both terms
+   are gone from the file, and there's no redo. The user did ask to undo, but rule 7 says that what's
+   typed isn't lost without a word, and `d` and Backspace both say what they removed.
+9. **Should a failed export stay on screen, as a failed save does?** Any key clears the message, even one
+   pressed while the export was still being written. With a 300 MB export that fails at 250 MB, press `q`
+   as it runs. The message only flashes, nothing is printed, the exit code is 0, and coefficients.csv is
+   still the old file. With `--export no/x.csv` and `xq` in one burst, the message is never drawn.
+10. **Should a long export show that it's running, and be stoppable?** A sheet that has only guesses is
+    ready at once with any number of rows. With `rows 1000000000`, the export froze the screen, and Ctrl-C
+    took 42 s to act. SIGTERM ends such an export after 5 s, and leaves a hidden partial file behind.
+11. **Should `v` show the cell before the column's formula?** A guess's formula is all of its terms. With
+    1,000 terms of 31 digits, the cell that was asked for is more than 20 presses of PgDn away.
+12. **Should a number that's pasted onto a guess's cell start a term, as a typed one does?** It's ignored,
+    with no message. Pasting works once a line is open for typing.
