@@ -427,6 +427,27 @@ test "a term can be typed only where a guess can take it" {
   expect screen.state.past.is_empty()
 }
 
+// The example, with the cursor in its column `guess`, which is known through q^4.
+fn example_at_guess(row: Int) -> Screen {
+  var screen = open(Sheet.example())
+  _ = screen.press(right.repeat(4) + down.repeat(row))
+  screen
+}
+
+test "terms that are typed in the wrong place stay refused, and only e opens a formula" {
+  var screen = example_at_guess(6)
+  expect screen.press("-6048\r-16744\r").has("Not done: a guess has no gaps, so type q^5 first")
+  expect screen.press("{left}{left}4\r0\r").any(line => line.starts_with("Not done: only a guess"))
+  expect screen.state.sheet.value == Sheet.example() and screen.state.past.is_empty()
+  expect screen.press("e").has("Column Delta = q*prod(1 - q^n)^24")
+}
+
+test "a second Enter between two terms does nothing" {
+  var screen = example_at_guess(5)
+  expect screen.press("4830\r\r-6048\r").has("guess = [0, 1, -24, 252, 576, 4830, -6048]")
+  expect screen.state.row == 7
+}
+
 test "v shows every digit of a long coefficient or counterexample" {
   var screen = open(Sheet.parse("column a = 7*(10^300 - 1)/9\ncolumn b = 0\nclaim a = b"))
   for keys in ["v", "v\tv"] {
