@@ -625,6 +625,38 @@ test "wherever the cursor goes, each figure is under its own column and power" (
   }
 }
 
+// The sheet with no terms in the column at `index`, if that's a guess.
+fn apart_from_terms(whole: Sheet, index: Size) -> Sheet {
+  column = whole.columns[index]
+  if column.formula is not :guess(_) { return whole }
+  whole.after(:replace_column(index, column.with_terms([])))
+}
+
+const number_keys: List<Text> = ["\r", "\r", "\r", "-", "0", "7", "25"]
+
+test "wherever numbers are entered, nothing changes but the terms of the selected guess" (
+  seed: u64,
+) {
+  var rng = random.new(seed), cursor = Cursor {}
+  plain = drawn.sheet(edit rng)
+  if plain.columns.is_empty() { return }
+  var screen = open(Sheet.parse(plain.text()))
+  for _ in 0..3 {
+    var shown = screen.frame_after(cursor.wander_in_table(edit rng, plain)).text()
+    selected = screen.state.column
+    rest = apart_from_terms(screen.state.sheet.value, selected)
+    for _ in 0..10 {
+      keys = number_keys[rng.below(number_keys.size)]
+      is_idle = keys == "\r" and screen.state.mode is :browsing
+      before = replace(edit shown, screen.frame_after(keys).text())
+      if is_idle { expect shown == before }
+      expect apart_from_terms(screen.state.sheet.value, selected) == rest
+    }
+
+    _ = screen.frame_after(escape)
+  }
+}
+
 fn mark_and_words(outcome: Outcome) -> (Text, Text) {
   match outcome {
     :unchecked(reason) => ("?", "not checked: {reason}")
