@@ -25,6 +25,7 @@
 10. Adding a column or a claim never hides a figure or a verdict that was there.
 11. A figure is always under its own column's heading, and a verdict beside its own claim.
 12. Once the work is done, the screen and the export don't depend on what was kept in the meantime.
+13. Digits, `-` and Enter in the table never change anything but the terms of the selected guess.
 
 ## Other rules that a user would notice
 - A column's known coefficients run from q^0 without gaps, so it's blank from its first unknown term
@@ -35,6 +36,8 @@
   last row are kept, but not used.
 - Typing over a term of a guess says that it was replaced. On the last row, Enter says that it can't
   move down.
+- Only `e` opens a column's formula. In the table, with no line open, Enter does nothing, and leaves any
+  message on screen.
 - A column is undefined, and wholly blank, if a quotient in it has a known coefficient that isn't
   whole, may have a negative power of q, or has a divisor with no known term other than 0. The
   screen and the export say why. Columns that use it are undefined too, and claims about it are "not

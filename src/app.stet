@@ -42,7 +42,7 @@ pub type App {
   pub pane: Pane = :grid,
   pub mode: Mode = :browsing,
   pub export_request: ExportRequest? = none,
-  // It's shown until the next key.
+  // It's shown until the next key, other than an Enter in the table with no line open.
   pub notice: Notice? = none,
 }
   claim identical(@kept.value, Kept.of(@sheet.value, @latest))

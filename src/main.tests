@@ -5,6 +5,9 @@ import server/scenarios {
   start_command, wait, write_file,
 }
 
+const right = "\x1b[C"
+const left = "\x1b[D"
+
 fn screen(program: HostProcess) -> Text {
   var pane = tui.Pane.new(80, 24, 0)
   _ = pane.push(program.terminal_output().bytes)
@@ -34,6 +37,15 @@ test "a new sheet shows the example, and looking at it writes nothing" with scen
     press(program, "", "fails first at q^4: 576 is not -1472")
     expect exit_code_after(program, "q") == 0 and read_file("sheet.txt") is none
     expect not screen(program).contains("Delta")
+  })
+}
+
+test "terms that are typed in the wrong place write nothing" with scenarios {
+  scenarios.run(main, autostart: false, () => {
+    program = launch("")
+    press(program, "{right.repeat(4)}g6\r-6048\r-16744\r", "a guess has no gaps, so type q^5 first")
+    press(program, "{left}{left}4\r0\r", "only a guess has terms to type")
+    expect exit_code_after(program, "q") == 0 and read_file("sheet.txt") is none
   })
 }
 
@@ -183,7 +195,7 @@ test "an export asks exactly when its file holds something that this run didn't 
       }
 
       // An arrow clears the notice, so that the next step can't take it for its own.
-      press(program, "\x1b[C", "? help")
+      press(program, right, "? help")
       wait(1s)
     }
 

@@ -21,8 +21,10 @@ pub fn title(file_name: Str, save_problem: Text?) {
 
 // This runs again after every key or timer, so change the state only inside a handler.
 pub fn show(edit state: App) {
-  ui.intercept_keys(_ => {
-    state.notice = none
+  ui.intercept_keys(event => {
+    // Someone who is copying terms presses Enter after a refused one too, and has to see why.
+    is_idle_enter = event is :key(:enter, _) and state.mode is :browsing and state.pane is :grid
+    if not is_idle_enter { state.notice = none }
     false
   })
 
@@ -183,7 +185,7 @@ fn table_keys(edit state: App) {
   if ui.is_pressed(:page_down) { state.move_to(row + page_rows, column) }
   if ui.is_pressed(:home) { state.move_to(0, column) }
   if ui.is_pressed(:end) { state.move_to(state.sheet.rows - 1, column) }
-  if ui.is_pressed(:char('e')) or ui.is_pressed(:enter) { state.edit_column() }
+  if ui.is_pressed(:char('e')) { state.edit_column() }
   if ui.is_pressed(:char('d')) { state.delete_column() }
   if ui.is_pressed(:char('a')) { state.ask(:new_column) }
   if ui.is_pressed(:tab) { state.pane = :claims }
