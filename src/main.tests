@@ -95,6 +95,48 @@ test "a save that fails is shown, and tried again" with scenarios {
   })
 }
 
+// What the program left on the terminal when it ended.
+fn printed(program: HostProcess) -> List<Text> {
+  screen(program).lines().filter(line => not line.is_blank()).map(line => line.trim())
+}
+
+test "a saved sheet is printed at the end if its file has been replaced or removed" with scenarios {
+  (theirs, reason): (Text?, Text) =
+    each((some("rows 10\n"), "was changed by something else"), (none, "is no longer there"))
+  scenarios.run(main, autostart: false, () => {
+    program = launch("")
+    press(program, "ab = [1, 2, 3]\r", "known through q^2")
+    ours = read_file("sheet.txt") else panic("it wasn't saved")
+    if theirs is some(text) { write_file("sheet.txt", text) } else { remove_file("sheet.txt") }
+    expect exit_code_after(program, "q") == 1 and read_file("sheet.txt") == theirs
+
+    expect ours.contains("column b = [1, 2, 3]\n")
+    complaint = "qsheet: the sheet is printed above, since it couldn't be saved: sheet.txt {reason}"
+    expect printed(program).join("") == ours.lines().join("") + complaint
+  })
+}
+
+test "a file that was written again with the same text still has the sheet" with scenarios {
+  scenarios.run(main, autostart: false, () => {
+    program = launch("")
+    press(program, "ab = [1, 2, 3]\r", "known through q^2")
+    ours = read_file("sheet.txt") else panic("it wasn't saved")
+    remove_file("sheet.txt")
+    write_file("sheet.txt", ours)
+    expect exit_code_after(program, "q") == 0 and printed(program).is_empty()
+  })
+}
+
+test "a run that changed nothing ends quietly, whatever became of the file" with scenarios {
+  scenarios.run(main, autostart: false, () => {
+    write_file("sheet.txt", Sheet.example().text())
+    program = launch("")
+    write_file("sheet.txt", "rows 10\n")
+    expect exit_code_after(program, "q") == 0 and printed(program).is_empty()
+    expect read_file("sheet.txt") == "rows 10\n"
+  })
+}
+
 test "a file that isn't a sheet is left alone" with scenarios {
   scenarios.run(main, autostart: false, () => {
     write_file("list.txt", "milk and eggs")
