@@ -137,6 +137,62 @@ test "a run that changed nothing ends quietly, whatever became of the file" with
   })
 }
 
+table Ending | keys: Str | usual_code: Int | failure_code: Int {
+  quit       | "q"       | 0               | 1
+  ctrl_c     | "\x03"    | 130             | 1
+  terminate  | ""        | 143             | 143
+}
+
+fn exit_code_at(program: HostProcess, ending: Ending) -> Int? {
+  if ending is :terminate { program.signal(:term) } else { program.type_text(ending.keys) }
+  program.wait_for_exit(10s)
+}
+
+// The sheets here differ only in their rows, and there are few, so that a text often comes back.
+type FewRows = Int where 1 <= it <= 3
+type SaveStep = set_rows(FewRows, is_disk_full: Bool) | undo | overwrite(FewRows) | remove
+
+test "a run that changed the sheet ends with it in the file, or else printed" (
+  steps: List<SaveStep>,
+  had_file: Bool,
+  ending: Ending,
+) with scenarios {
+  scenarios.run(main, autostart: false, () => {
+    if had_file { write_file("sheet.txt", "rows 100\n") }
+    program = launch("--empty")
+    var rows = 100, past = List<Int>(), has_changed = false
+    for step in steps.first_items(6) {
+      match step {
+        :set_rows(count, is_disk_full) => if count != rows {
+          if is_disk_full { set_disk_fault(:full, optional: true) }
+          program.type_text("r{count}\r")
+          past.push(replace(edit rows, count))
+          has_changed = true
+        }
+        :undo => {
+          program.type_text("u")
+          rows = past.pop() else rows
+        }
+        :overwrite(count) => write_file("sheet.txt", "rows {count}\n")
+        :remove => if read_file("sheet.txt") is not none { remove_file("sheet.txt") }
+      }
+
+      wait(1s)
+      set_disk_fault(:ok)
+    }
+
+    (found, will_retry) = (read_file("sheet.txt"), screen(program).contains("NOT SAVED"))
+    code = exit_code_at(program, ending)
+    (remaining, ours) = (read_file("sheet.txt"), "rows {rows}\n")
+    expect remaining == found or (will_retry and remaining == ours)
+    if has_changed and remaining != ours {
+      expect code == ending.failure_code and printed(program).first() == "rows {rows}"
+    } else {
+      expect code == ending.usual_code and printed(program).is_empty()
+    }
+  })
+}
+
 test "a file that isn't a sheet is left alone" with scenarios {
   scenarios.run(main, autostart: false, () => {
     write_file("list.txt", "milk and eggs")
