@@ -26,6 +26,7 @@
 11. A figure is always under its own column's heading, and a verdict beside its own claim.
 12. Once the work is done, the screen and the export don't depend on what was kept in the meantime.
 13. Digits, `-` and Enter in the table never change anything but the terms of the selected guess.
+14. The program never exits with 0 when its last saved sheet is no longer in the file.
 
 ## Other rules that a user would notice
 - A column's known coefficients run from q^0 without gaps, so it's blank from its first unknown term
@@ -72,9 +73,12 @@
   too, with the same exceptions: adding terms is like adding rows. Any other new formula keeps nothing.
 - A column is known by its name, so a renamed one is new, and shows dots. So does a new copy of another.
 - A new sheet's file isn't written until its first change. `--empty` does nothing to an existing one.
-- If something else changes the sheet's file, it's not overwritten. While the sheet is unsaved for
-  any reason, the top line says so, and if it's still unsaved at the end, it's printed and the exit
-  code is 1, or the signal's if one ended it. It's never saved to a second file.
+- If something else changes the sheet's file, it's not overwritten. After a save fails for any reason,
+  the top line says so, and if the sheet is still unsaved at the end, it's printed and the exit code is
+  1, or the signal's if one ended it. The key Ctrl-C isn't a signal. It's never saved to a second file.
+- A run that has saved the sheet reads the file again at the end. If it's missing, has other text or
+  can't be read, the sheet counts as unsaved, and the file is left as it's found. A run that changed
+  nothing doesn't look.
 - An export asks before it replaces a file, unless this run exported that file and it hasn't changed
   since. It never replaces the sheet's own. But a link between the two names isn't noticed until the
   sheet's file exists.

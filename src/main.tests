@@ -101,8 +101,10 @@ fn printed(program: HostProcess) -> List<Text> {
 }
 
 test "a saved sheet is printed at the end if its file has been replaced or removed" with scenarios {
-  (theirs, reason): (Text?, Text) =
-    each((some("rows 10\n"), "was changed by something else"), (none, "is no longer there"))
+  (theirs, reason): (Text?, Text) = each(
+    (some("rows 10\n"), "sheet.txt was changed by something else"),
+    (none, "sheet.txt: no such file or folder"),
+  )
   scenarios.run(main, autostart: false, () => {
     program = launch("")
     press(program, "ab = [1, 2, 3]\r", "known through q^2")
@@ -111,7 +113,7 @@ test "a saved sheet is printed at the end if its file has been replaced or remov
     expect exit_code_after(program, "q") == 1 and read_file("sheet.txt") == theirs
 
     expect ours.contains("column b = [1, 2, 3]\n")
-    complaint = "qsheet: the sheet is printed above, since it couldn't be saved: sheet.txt {reason}"
+    complaint = "qsheet: the sheet is printed above, since it couldn't be saved: {reason}"
     expect printed(program).join("") == ours.lines().join("") + complaint
   })
 }

@@ -9,7 +9,8 @@ pub type SheetFile {
   expected: List<List<u8>?>,
   // The sheet that was loaded, or that the last save was given.
   latest: Frozen<Sheet>,
-  // Why that save failed, if it did.
+  has_saved: Bool = false,
+  // Why that save failed, if it did, or why the file no longer had that sheet at the end.
   pub readonly problem: Text? = none,
 }
 
@@ -33,28 +34,39 @@ pub fn SheetFile.save_if_changed(edit self, path: Path, current: Frozen<Sheet>) 
   if current.value != @latest.value { @save(path, current) }
 }
 
-// Also tries again if the last save failed.
+// Also tries again if the last save failed. If that one worked, this checks that it's still there.
 pub fn SheetFile.save_at_exit(edit self, path: Path, current: Frozen<Sheet>) {
-  if current.value != @latest.value or @problem is not none { @save(path, current) }
+  if current.value != @latest.value or @problem is not none {
+    @save(path, current)
+  } else if @has_saved {
+    @check_file(path) catch e { @problem = describe(path, e) }
+  }
 }
+
+// This only reads, so that a full disk or a read-only folder doesn't fail it.
+fn SheetFile.check_file(self, path: Path) {
+  if not @is_ours(io.read(path)) { fail io.error(path, :changed) }
+}
+
+fn SheetFile.is_ours(self, found: [u8]?) -> Bool { @expected.any(ours => ours == found) }
 
 fn SheetFile.save(edit self, path: Path, current: Frozen<Sheet>) {
   bytes = current.value.text().into_bytes()
   @latest = current
   io.update(path, wait: 2s, found => {
-    if not @expected.any(ours => ours == found) { fail io.error(path, :changed) }
+    if not @is_ours(found) { fail io.error(path, :changed) }
     bytes
   }) catch e {
     @expected.push(bytes)
-    @problem = if e.reason is :changed {
-      "{path.display()} was changed by something else"
-    } else {
-      e.unquoted()
-    }
-
+    @problem = describe(path, e)
     return
   }
 
   @expected = [bytes]
+  @has_saved = true
   @problem = none
+}
+
+fn describe(path: Path, e: io.Error) -> Text {
+  if e.reason is :changed { "{path.display()} was changed by something else" } else { e.unquoted() }
 }

@@ -38,6 +38,22 @@ test "someone else's change is kept, even if it goes back to an earlier version"
   expect file.problem == "s.txt was changed by something else" and is_on_disk(theirs)
 }
 
+test "a saved sheet counts as unsaved at the end if its file can't be read back" {
+  var file = loaded()
+  file.save_if_changed("s.txt", version(1))
+  Fs.denied = ["s.txt"]
+  file.save_at_exit("s.txt", version(1))
+  expect file.problem == "s.txt: access is denied"
+}
+
+test "a saved sheet needs no more writing at the end" {
+  var file = loaded()
+  file.save_if_changed("s.txt", version(1))
+  Fs.failing_changes = List.filled_by(100, index => index)
+  file.save_at_exit("s.txt", version(1))
+  expect file.problem is none and is_on_disk(1)
+}
+
 test "whichever step of a save fails, it says so, and the next save works" {
   put_on_disk(0)
   var file = loaded()
