@@ -45,7 +45,10 @@ pub fn SheetFile.save_at_exit(edit self, path: Path, current: Frozen<Sheet>) {
 
 // This only reads, so that a full disk or a read-only folder doesn't fail it.
 fn SheetFile.check_file(self, path: Path) {
-  if not @is_ours(io.read(path)) { fail io.error(path, :changed) }
+  stat = io.stat(path) else fail io.error(path, :missing)
+
+  // Reading a pipe that has taken the file's place would never end.
+  if stat.kind is not :file or not @is_ours(io.read(path)) { fail io.error(path, :changed) }
 }
 
 fn SheetFile.is_ours(self, found: [u8]?) -> Bool { @expected.any(ours => ours == found) }

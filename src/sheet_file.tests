@@ -46,6 +46,15 @@ test "a saved sheet counts as unsaved at the end if its file can't be read back"
   expect file.problem == "s.txt: access is denied"
 }
 
+test "what has taken a saved file's place isn't read at the end unless it's a file" {
+  var file = loaded()
+  file.save_if_changed("s.txt", version(1))
+  io.remove("s.txt")
+  io.make_folders("s.txt")
+  file.save_at_exit("s.txt", version(1))
+  expect file.problem == "s.txt was changed by something else"
+}
+
 test "a saved sheet needs no more writing at the end" {
   var file = loaded()
   file.save_if_changed("s.txt", version(1))
