@@ -5,6 +5,7 @@ import server/scenarios {
   start_command, wait, write_file,
 }
 
+const down = "\x1b[B"
 const right = "\x1b[C"
 const left = "\x1b[D"
 
@@ -247,6 +248,54 @@ test "an export asks again if its file has changed since the last one" with scen
   })
 }
 
+fn top_line(program: HostProcess) -> Text { screen(program).cut('\n').0.trim() }
+
+const usual_title = "Modular form coefficient sheet · sheet.txt"
+const no_folder = "no/x.csv: no such file or folder"
+
+test "an export that failed stays on the top line, and is reported at the end" with scenarios {
+  scenarios.run(main, autostart: false, () => {
+    program = launch("--export no/x.csv")
+    press(program, "x{down}", "q^1: 240")
+    expect top_line(program) == "NOT EXPORTED: {no_folder}"
+    expect exit_code_after(program, "q") == 1
+    expect printed(program) == ["qsheet: can't export to {no_folder}"]
+  })
+}
+
+test "an export that fails just before the end is reported" with scenarios {
+  keys = each("xq", "x\x03")
+  scenarios.run(main, autostart: false, () => {
+    program = launch("--export no/x.csv")
+    expect exit_code_after(program, keys) == 1
+    expect printed(program) == ["qsheet: can't export to {no_folder}"]
+  })
+}
+
+test "an export that succeeds makes up for one that failed" with scenarios {
+  scenarios.run(main, autostart: false, () => {
+    program = launch("--export no/x.csv")
+    press(program, "x", "NOT EXPORTED")
+    write_file("no/other.txt", "This makes the folder.")
+    press(program, "x", "Exported to no/x.csv")
+    expect top_line(program) == usual_title
+    expect exit_code_after(program, "q") == 0 and printed(program).is_empty()
+  })
+}
+
+test "NOT SAVED goes before NOT EXPORTED, and both are reported at the end" with scenarios {
+  scenarios.run(main, autostart: false, () => {
+    program = launch("--empty --export no/x.csv")
+    write_file("sheet.txt", "rows 10\n")
+    press(program, "r5\rx", "Not done: can't export to {no_folder}")
+    expect top_line(program) == "NOT SAVED: sheet.txt was changed by something else"
+    expect exit_code_after(program, "q") == 1
+    lines = printed(program)
+    expect lines[0] == "rows 5" and lines[1].starts_with("qsheet: the sheet is printed above")
+    expect lines.last() == "qsheet: can't export to {no_folder}"
+  })
+}
+
 type ExportStep = export(agrees: Bool) | export_to_full_disk | add_column | overwrite | remove
 
 test "an export asks exactly when its file holds something that this run didn't write" (
@@ -327,11 +376,7 @@ test "eigenform claims are there after starting again, with the same verdicts" w
     expect exit_code_after(program, "q") == 0
 
     again = launch("")
-    press(
-      again,
-      "\t{"\x1b[B".repeat(5)}",
-      "f is an eigenform of weight 2, leve…  holds through q^129,",
-    )
+    press(again, "\t{down.repeat(5)}", "f is an eigenform of weight 2, leve…  holds through q^129,")
     press(again, "x", "Exported to")
     expect exit_code_after(again, "q") == 0
     verdicts = """

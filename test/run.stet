@@ -17,7 +17,7 @@ fn wait_for(terminal: net.Conn, edit screen: tui.Pane, text: Str) {
 }
 
 // Types each step's keys, waits for its text, and at the end quits.
-fn play(steps: [(Text, Text)], variables: [exec.EnvVar] = []) {
+fn play(steps: [(Text, Text)], variables: [exec.EnvVar] = [], exit_code: Int = 0) {
   program = settings.program("PROGRAM") else panic("PROGRAM isn't set")
   options = exec.Start {
     input: :terminal,
@@ -39,7 +39,9 @@ fn play(steps: [(Text, Text)], variables: [exec.EnvVar] = []) {
   // Read to the end, since it can't end while the terminal's buffer is full.
   terminal.add("q".bytes)
   while tasks.limit_waits(60s, () => terminal.next()) is not none {}
-  if not exec.wait_for_end(child) is :exited(0) { panic("it didn't end cleanly") }
+  if not (exec.wait_for_end(child) is :exited(code) and code == exit_code) {
+    panic("it didn't exit with {exit_code}")
+  }
 }
 
 fn long_calculations() {
@@ -82,6 +84,18 @@ fn export_with_little_memory() {
       or lines.last() != "f = f,holds so far,139999,," {
     panic("the export doesn't reach its end")
   }
+}
+
+// The last row has 100 MB of digits, though the columns themselves fit.
+fn export_that_runs_out_of_memory() {
+  io.remove("coefficients.csv")
+  copies = List.filled_by(100, index => "column c{index} = f\n").join("")
+  io.save("sheet.txt", "rows 51\ncolumn f = 10^1000000*q^50\n{copies}")
+  steps: List<(Text, Text)> = [
+    ("", "known through q^50"),
+    ("x", "NOT EXPORTED: coefficients.csv: the work ran out of memory"),
+  ]
+  play(steps, [exec.EnvVar { name: "STET_MEMORY", value: "220M" }], exit_code: 1)
 }
 
 fn large_hecke_operators() {
@@ -169,6 +183,7 @@ fn reading_after_memory_runs_out() {
 fn main() {
   long_calculations()
   export_with_little_memory()
+  export_that_runs_out_of_memory()
   large_hecke_operators()
   reading_during_slow_work()
   reading_after_memory_runs_out()
