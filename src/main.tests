@@ -251,6 +251,7 @@ test "an export asks again if its file has changed since the last one" with scen
 fn top_line(program: HostProcess) -> Text { screen(program).cut('\n').0.trim() }
 
 const usual_title = "Modular form coefficient sheet · sheet.txt"
+const disk_full = "out.csv: the disk is full"
 const no_folder = "no/x.csv: no such file or folder"
 
 test "an export that failed stays on the top line, and is reported at the end" with scenarios {
@@ -298,12 +299,13 @@ test "NOT SAVED goes before NOT EXPORTED, and both are reported at the end" with
 
 type ExportStep = export(agrees: Bool) | export_to_full_disk | add_column | overwrite | remove
 
-test "an export asks exactly when its file holds something that this run didn't write" (
+test "an export asks exactly when its file isn't this run's, and a failure stays until one works" (
   steps: List<ExportStep>,
+  ending: Ending,
 ) with scenarios {
   scenarios.run(main, autostart: false, () => {
     program = launch("--empty --export out.csv")
-    var ours: Text? = none, heading = "n"
+    var ours: Text? = none, heading = "n", has_failed = false
     for index, step in steps.first_items(8) {
       before = read_file("out.csv")
       is_theirs = before is not none and before != ours
@@ -320,7 +322,7 @@ test "an export asks exactly when its file holds something that this run didn't 
           }
 
           if agrees or not is_theirs {
-            ours = read_file("out.csv")
+            (ours, has_failed) = (read_file("out.csv"), false)
             expect ours is some(text) and text.starts_with("{heading}\n")
           } else {
             press(program, "?", "? help")
@@ -332,6 +334,7 @@ test "an export asks exactly when its file holds something that this run didn't 
           set_disk_fault(:full)
           press(program, if is_theirs { "xy" } else { "x" }, "can't export")
           set_disk_fault(:ok)
+          has_failed = true
           expect read_file("out.csv") == before
         }
         :add_column => {
@@ -346,9 +349,16 @@ test "an export asks exactly when its file holds something that this run didn't 
       // An arrow clears the notice, so that the next step can't take it for its own.
       press(program, right, "? help")
       wait(1s)
+      expect top_line(program) == if has_failed { "NOT EXPORTED: {disk_full}" } else { usual_title }
     }
 
-    expect exit_code_after(program, "q") == 0
+    code = exit_code_at(program, ending)
+    if has_failed {
+      expect code == ending.failure_code
+      expect printed(program) == ["qsheet: can't export to {disk_full}"]
+    } else {
+      expect code == ending.usual_code and printed(program).is_empty()
+    }
   })
 }
 
