@@ -26,7 +26,8 @@
 11. A figure is always under its own column's heading, and a verdict beside its own claim.
 12. Once the work is done, the screen and the export don't depend on what was kept in the meantime.
 13. Digits, `-` and Enter in the table never change anything but the terms of the selected guess.
-14. The program never exits with 0 when its last saved sheet is no longer in the file.
+14. The program never exits with 0 when its last saved sheet is no longer in the file, or the last
+    export that it tried to write failed.
 
 ## Other rules that a user would notice
 - A column's known coefficients run from q^0 without gaps, so it's blank from its first unknown term
@@ -82,4 +83,8 @@
 - An export asks before it replaces a file, unless this run exported that file and it hasn't changed
   since. It never replaces the sheet's own. But a link between the two names isn't noticed until the
   sheet's file exists.
+- When an export can't be written, even for lack of memory, the top line says NOT EXPORTED and why until
+  one succeeds, unless it has to say NOT SAVED. If none has by the end, the reason is printed, and the
+  exit code is as for an unsaved sheet. Answering `n`, or a refusal for an unfinished table or the sheet's
+  own file, isn't such a failure, and doesn't clear one.
 - Undo goes back as far as the start of this run, and is saved at once. There's no redo.

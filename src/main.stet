@@ -32,6 +32,8 @@ type State {
   file: SheetFile,
   // The export's file as this run left it. While it stays so, it's replaced without asking.
   last_export: io.Stat? = none,
+  // Why the last export that was tried couldn't be written, if it couldn't.
+  export_problem: Text? = none,
 }
 
 // One pass of the interface. It does what the last key called for, and then runs the view. The view
@@ -44,11 +46,17 @@ fn step(edit state: State, path: Path, export_path: Path) {
 
   if state.app.export_request.take() is some(request) {
     export_table(edit state, request, path, export_path) catch e {
-      state.app.refuse("can't export to {e.unquoted()}")
+      problem = match e {
+        io.Error(failure) => failure.unquoted()
+        tasks.StopReport(report) => "{export_path.display()}: {report.reason}"
+      }
+
+      state.app.refuse("can't export to {problem}")
+      state.export_problem = problem
     }
   }
 
-  view.title(path.display(), state.file.problem)
+  view.title(path.display(), state.file.problem, state.export_problem)
   view.show(edit state.app)
 }
 
@@ -66,7 +74,9 @@ fn export_table(edit state: State, request: ExportRequest, path: Path, export_pa
     return
   }
 
-  io.save_with(export_path, add => export.write_csv(found.value, add))
+  // If memory ran out in the view's own task, the key would be undone, with no record of a failure.
+  tasks.isolated(() => io.save_with(export_path, add => export.write_csv(found.value, add)))
+  state.export_problem = none
   state.last_export = io.stat(export_path)
   state.app.notice = :news("Exported to {export_path.display()}")
 }
@@ -108,13 +118,16 @@ fn main() -> u8 {
   }
 
   state.file.save_at_exit(path, state.app.sheet)
-  if state.file.problem is some(problem) {
-    Console.print(state.app.sheet.value.text().trim_end())
-    return complain("the sheet is printed above, since it couldn't be saved: {problem}")
-  }
-
-  match ending {
+  var code: u8 = match ending {
     :quit => 0
     :interrupted => 130  // as a shell reports Ctrl-C
   }
+
+  if state.file.problem is some(problem) {
+    Console.print(state.app.sheet.value.text().trim_end())
+    code = complain("the sheet is printed above, since it couldn't be saved: {problem}")
+  }
+
+  if state.export_problem is some(problem) { code = complain("can't export to {problem}") }
+  code
 }

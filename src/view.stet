@@ -9,11 +9,14 @@ const max_claim_lines = 5
 const max_claim_width = 36  // At 80 columns, this leaves room for a verdict that holds.
 const help_text: Str = embed "help.txt"
 const muted = Style { dim: true }
+const alarming = Style { color: :red, bold: true, reverse: true }
 
-// The top of the screen. A failed save stays there until one succeeds.
-pub fn title(file_name: Str, save_problem: Text?) {
+// The top of the screen. A failed save or export stays there until one succeeds.
+pub fn title(file_name: Str, save_problem: Text?, export_problem: Text?) {
   if save_problem is some(problem) {
-    ui.text("NOT SAVED: {problem}", style: Style { color: :red, bold: true, reverse: true })
+    ui.text("NOT SAVED: {problem}", style: alarming)
+  } else if export_problem is some(problem) {
+    ui.text("NOT EXPORTED: {problem}", style: alarming)
   } else {
     ui.label("Modular form coefficient sheet · {file_name}", style: muted)
   }
