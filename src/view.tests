@@ -448,6 +448,28 @@ test "a second Enter between two terms does nothing" {
   expect screen.state.row == 7
 }
 
+test "undoing terms that are off the screen says which they were" {
+  var screen = example_at_guess(5)
+  _ = screen.press("4830\r\r-6048\r{left}{end}")
+  expect screen.press("u").last() == "Undid typing q^6 of guess."
+  expect screen.press("u").last() == "Undid typing q^5 of guess."
+  expect screen.press("u").last() == "Not done: there's nothing to undo"
+  expect (screen.state.row, screen.state.column) == (99, 3)
+}
+
+test "undo names the rows, a claim or a column" {
+  var screen = open(Sheet.example())
+  _ = screen.press("ab = [1, 2, 3]\rmr50\r")
+  expect screen.press("u").last() == "Undid changing the rows from 100 to 50."
+  expect screen.press("u").last() == `Undid adding the claim "b is multiplicative".`
+  expect screen.press("u").last() == "Undid adding the column b."
+}
+
+test "what undo says is cut to one line" {
+  var screen = open(Sheet.parse("column {"g".repeat(200)} = []"))
+  expect screen.press("7\ru").last() == "Undid typing q^0 of {"g".repeat(59)}…"
+}
+
 test "v shows every digit of a long coefficient or counterexample" {
   var screen = open(Sheet.parse("column a = 7*(10^300 - 1)/9\ncolumn b = 0\nclaim a = b"))
   for keys in ["v", "v\tv"] {
