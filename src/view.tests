@@ -414,7 +414,7 @@ test "no term leaves a guess, and Enter never stays put, without the screen sayi
 }
 
 fn Screen.guess(self) -> List<Integer> {
-  :guess(terms) = @state.sheet.columns[0].formula else panic("the first column is a guess")
+  some(:guess(terms)) = @state.selected_column()?.formula else panic("the cursor is in a guess")
   terms
 }
 
@@ -506,6 +506,73 @@ test "whatever is pressed, the cursors stay on the sheet and undo leads back" (c
 
   while not screen.state.past.is_empty() { screen.state.undo() }
   expect screen.state.sheet.value == start
+}
+
+// What a message about the change has to mention, going by the two sheets alone.
+fn differences(first: Sheet, second: Sheet) -> List<Text> {
+  var words = List<Text>()
+  for (one, other) in [(first, second), (second, first)] {
+    if one.rows != other.rows { words.extend(["rows", " {one.rows}"]) }
+    for column in one.columns {
+      if not other.columns.has(column) { words.push(" {column.name}") }
+    }
+
+    for listed in one.claims {
+      if not other.claims.has(listed) { words.push(listed.line()) }
+    }
+  }
+
+  words
+}
+
+type Edit =
+  | add_column
+  | edit_column
+  | rename_column
+  | delete_column
+  | type_term
+  | erase_term
+  | add_claim
+  | edit_claim
+  | delete_claim
+  | set_rows
+
+// The keys for the edit. Those with different numbers use different names and values.
+fn Edit.keys(self, number: Int) -> Text {
+  match self {
+    :add_column => "anew{number} = [1, 2, 3]\r"
+    :edit_column => "e + q\r"
+    :rename_column => "e{clear_line}renamed{number} = [4, 5]\r"
+    :delete_column => "d"
+    :type_term => "{number + 10}\r"
+    :erase_term => "\x7f"
+    :add_claim => "cf1 mod {number + 10}\r"
+    :edit_claim => "\te{clear_line}f1 = g1 mod {number + 10}\r"
+    :delete_claim => "\td"
+    :set_rows => "r{number + 10}\r"
+  }
+}
+
+test "every undo says what it undid" (steps: List<(Edit, u8)>) {
+  text = "rows 6\ncolumn g1 = [0, 1]\ncolumn f1 = q\ncolumn g2 = [7, 8, 9]\nclaim g1 = f1"
+  var screen = open(Sheet.parse(text), (100, 24)), expected = List<List<Text>>()
+  for number, (change, place) in steps.first_items(10) {
+    (row, column) = (place % 3, place % 4)
+    _ = screen.press("{left.repeat(20)}{right.repeat(column)}g{row}\r")
+    before = screen.state.sheet.value
+    _ = screen.frame_after_edit(change.keys(number))
+    if screen.state.sheet.value == before { continue }
+    var words = differences(before, screen.state.sheet.value)
+    if change is :type_term { words.push("q^{row} ") }
+    if change is :erase_term { words.push("q^{screen.guess().size} ") }
+    expected.push(words)
+  }
+
+  // Tab makes them alternate between the table and the list of claims.
+  for words in reverse expected {
+    message = screen.press("\tu").last() else panic("the screen has lines")
+    expect message.starts_with("Undid ") and words.all(word => message.contains(word))
+  }
 }
 
 // Where the cursors should be, going by the keys alone.
