@@ -28,6 +28,7 @@
 13. Digits, `-` and Enter in the table never change anything but the terms of the selected guess.
 14. The program never exits with 0 when its last saved sheet is no longer in the file, or the last
     export that it tried to write failed.
+15. Every undo says what it undid.
 
 ## Other rules that a user would notice
 - A column's known coefficients run from q^0 without gaps, so it's blank from its first unknown term
@@ -87,4 +88,6 @@
   one succeeds, unless it has to say NOT SAVED. If none has by the end, the reason is printed, and the
   exit code is as for an unsaved sheet. Answering `n`, or a refusal for an unfinished table or the sheet's
   own file, isn't such a failure, and doesn't clear one.
-- Undo goes back as far as the start of this run, and is saved at once. There's no redo.
+- Undo goes back as far as the start of this run, and is saved at once. There's no redo. Its message
+  begins "Undid", and names the column, with the position of a typed or erased term, or the claim, or the
+  number of rows. It's cut to one line, and the cursor doesn't go to what was undone.

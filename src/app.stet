@@ -22,13 +22,15 @@ pub type Mode = browsing | asking(Prompt) | reading_help | reading_details | con
 // The view asks for an export, and main makes it.
 pub type ExportRequest = if_free | replacing
 pub type Pane = grid | claims
-pub type Notice = news(Text) | refusal(Text)
+pub type Notice = news(Text) | refusal(Text) | undone(action: Text)
+
+// A change that can be undone. `action` says what it was, as in "adding the column f".
+pub data PastChange { before: Frozen<Sheet>, action: Text }
 
 // The large values are Frozen because the state is copied for every key.
 pub type App {
   pub readonly sheet: Frozen<Sheet>,
-  // The sheet before each change, for undo.
-  pub readonly past: List<Frozen<Sheet>> = [],
+  pub readonly past: List<Frozen<PastChange>> = [],
   // These may be of an earlier sheet. They're private, so only `current_results` and `kept` can be
   // shown.
   latest: Frozen<Results>? = none,
@@ -99,16 +101,27 @@ pub fn App.submit(edit self) {
 fn App.answer(edit self, question: Question, typed: Str) {
   match question {
     :new_column => {
-      at = min(@column + 1, @sheet.columns.size)
-      @apply(:insert_column(at, Column.parse(typed)))
+      (at, added) = (min(@column + 1, @sheet.columns.size), Column.parse(typed))
+      @apply(:insert_column(at, added), "adding the column {added.name}")
       @move_to(@row, at)
       @pane = :grid
     }
-    :edit_column => @apply(:replace_column(@column, Column.parse(typed)))
+    :edit_column => {
+      (name, edited) = (@sheet.columns[@column].name, Column.parse(typed))
+      renaming = if edited.name == name { "" } else { " and renaming it {edited.name}" }
+      @apply(:replace_column(@column, edited), "editing the column {name}{renaming}")
+    }
     :coefficient => @set_coefficient(typed)
     :new_claim => @add_claim(Claim.parse(typed))
-    :edit_claim => @apply(:replace_claim(@claim_index, Claim.parse(typed)))
-    :rows => @apply(:set_rows(sheet.parse_rows(typed)))
+    :edit_claim => {
+      (line, edited) = (@sheet.claims[@claim_index].line(), Claim.parse(typed))
+      action = "changing the claim \"{line}\" to \"{edited.line()}\""
+      @apply(:replace_claim(@claim_index, edited), action)
+    }
+    :rows => {
+      rows = sheet.parse_rows(typed)
+      @apply(:set_rows(rows), "changing the rows from {@sheet.rows} to {rows}")
+    }
     :go_to => {
       if typed.trim().to_int() is not some(row) or not 0 <= row < @sheet.rows {
         fail Mistake { message: "the powers go from 0 to {@sheet.rows - 1}" }
@@ -126,7 +139,10 @@ pub fn App.edit_column(edit self) {
 
 pub fn App.delete_column(edit self) {
   name = (@selected_column() else return).name
-  @apply(:remove_column(@column)) catch mistake { return @refuse(mistake.message) }
+  @apply(:remove_column(@column), "deleting the column {name}") catch mistake {
+    return @refuse(mistake.message)
+  }
+
   @notice = :news("Deleted {name}. Press u to undo.")
 }
 
@@ -158,7 +174,7 @@ fn App.set_coefficient(edit self, typed: Str) {
   if not news.is_empty() { @notice = :news(news.join(" ")) }
 
   if @row == terms.size { terms.push(value) } else { terms[@row] = value }
-  @set_guess(terms)
+  @set_guess(terms, "typing q^{@row}")
   @move_to(@row + 1, @column)
 }
 
@@ -167,7 +183,7 @@ pub fn App.erase_last_term(edit self) {
     var terms = @selected_guess()
     if terms.pop() is none { return }
     erased = terms.size
-    @set_guess(terms)
+    @set_guess(terms, "erasing q^{erased}")
     @move_to(erased, @column)
     @notice = :news("Erased the guess at q^{erased}.")
   } catch mistake {
@@ -175,14 +191,18 @@ pub fn App.erase_last_term(edit self) {
   }
 }
 
-fn App.set_guess(edit self, take terms: List<Integer>) {
-  @apply(:replace_column(@column, @sheet.columns[@column].with_terms(terms)))
+fn App.set_guess(edit self, take terms: List<Integer>, action: Str) {
+  guess = @sheet.columns[@column].with_terms(terms)
+  @apply(:replace_column(@column, guess), "{action} of {guess.name}")
 }
 
 // A claim that's already there is selected, and not added again.
 fn App.add_claim(edit self, added: Claim) {
   index = @sheet.claims.find(added) else @sheet.claims.size
-  if index == @sheet.claims.size { @apply(:add_claim(added)) }
+  if index == @sheet.claims.size {
+    @apply(:add_claim(added), "adding the claim \"{added.line()}\"")
+  }
+
   @select_claim(index)
 }
 
@@ -207,7 +227,10 @@ pub fn App.edit_claim(edit self) {
 
 pub fn App.delete_claim(edit self) {
   line = (@selected_claim() else return).line()
-  @apply(:remove_claim(@claim_index)) catch mistake { return @refuse(mistake.message) }
+  @apply(:remove_claim(@claim_index), "deleting the claim \"{line}\"") catch mistake {
+    return @refuse(mistake.message)
+  }
+
   @notice = :news("Deleted \"{line}\". Press u to undo.")
 }
 
@@ -226,17 +249,18 @@ pub fn App.visit_claim(edit self) {
   @pane = :grid
 }
 
-// Every change to the sheet comes through here, so every one can be undone.
-fn App.apply(edit self, take change: Change) {
+// Every change to the sheet comes through here, so every one can be undone, and named when it is.
+fn App.apply(edit self, take change: Change, action: Str) {
   changed = @sheet.value.after(change)
   if changed == @sheet.value { return }
-  @past.push(@sheet)
+  @past.push(Frozen.of(PastChange { before: @sheet, action }))
   @switch_to(Frozen.of(changed))
 }
 
 pub fn App.undo(edit self) {
-  previous = @past.pop() else return @refuse("there's nothing to undo")
-  @switch_to(previous)
+  last = @past.pop() else return @refuse("there's nothing to undo")
+  @switch_to(last.before)
+  @notice = :undone(last.action)
 }
 
 fn App.switch_to(edit self, take next: Frozen<Sheet>) {

@@ -111,6 +111,7 @@ fn prompt(edit state: App) {
 fn footer(state: App, hint: Str) {
   match state.notice {
     some(:news(message)) => ui.text(message, style: Style { color: :green })
+    some(:undone(action)) => ui.label("Undid {action}.", style: Style { color: :green })
     some(:refusal(reason)) =>
       ui.text("Not done: {reason}", style: Style { color: :red, bold: true })
     none => ui.label(hint, style: muted)
