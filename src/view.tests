@@ -448,6 +448,43 @@ test "a second Enter between two terms does nothing" {
   expect screen.state.row == 7
 }
 
+// What a terminal sends when the text is pasted.
+fn paste(text: Str) -> Text { "\x1b[200~{text}\x1b[201~" }
+
+test "a pasted number starts a term, as a typed one does" {
+  var screen = example_at_guess(5)
+  expect screen.press(paste("4830{each("\n", "\r", "\r\n")}")).has("Coefficient 4830")
+  expect screen.state.sheet.value == Sheet.example()
+  longer = "guess = [0, 1, -24, 252, 576, 4830]"
+  expect screen.press("\r").has(longer) and screen.state.row == 6
+  expect screen.press(paste("-6048")).has("Coefficient -6048")
+  expect screen.press(escape).has(longer) and screen.state.mode is :browsing
+  expect screen.press(down + down + paste("5"))
+    .has("Not done: a guess has no gaps, so type q^6 first")
+}
+
+const not_a_number = "Not done: only one whole number can be pasted onto a cell"
+const not_in_claims = "Not done: nothing can be pasted into the list. Press a or e first"
+
+test "any other paste is refused, and doesn't act as keys" {
+  var screen = example_at_guess(5)
+  for text in ["4830, -6048", "4830\n-6048", "dq"] {
+    expect not screen.press(down + up).has(not_a_number)
+    expect screen.press(paste(text)).has(not_a_number)
+  }
+
+  expect screen.press("\t" + paste("5")).has(not_in_claims)
+  expect screen.state.sheet.value == Sheet.example() and not screen.session.has_quit()
+}
+
+test "a paste into an open line is added to it, and one into the help is ignored" {
+  var screen = example_at_guess(5)
+  expect screen.press("4" + paste("830\n")).has("Coefficient 4830")
+  expect screen.press("\ra" + paste("b = [1,\n2]")).has("New column b = [1, 2]")
+  _ = screen.press("\r?" + paste("5"))
+  expect screen.state.mode is :reading_help and screen.state.notice is none
+}
+
 test "undoing terms that are off the screen says which they were" {
   var screen = example_at_guess(5)
   _ = screen.press("4830\r\r-6048\r{left}{end}")
