@@ -758,7 +758,17 @@ fn apart_from_terms(whole: Sheet, index: Size) -> Sheet {
   whole.after(:replace_column(index, column.with_terms([])))
 }
 
-const number_keys: List<Text> = ["\r", "\r", "\r", "-", "0", "7", "25"]
+const number_keys: List<Text> = [
+  "\r",
+  "\r",
+  "\r",
+  "-",
+  "0",
+  "7",
+  "25",
+  paste("-3\r"),
+  paste("d\re\r"),
+]
 
 test "wherever numbers are entered, nothing changes but the terms of the selected guess" (
   seed: u64,
@@ -781,6 +791,39 @@ test "wherever numbers are entered, nothing changes but the terms of the selecte
 
     _ = screen.frame_after(escape)
   }
+}
+
+const blanks: List<Text> = ["", "", " ", "\n", "\r\n", "\t", "\u{a0}"]
+
+// Any of these keeps a paste from being a whole number, wherever it is among the digits.
+const strays: List<Text> = [",", ".", "d", "q", "u", "x", "\re", "\x7f", "−", "--", "1 1", "1\r1"]
+
+test "anywhere, a paste acts as its number does when it's typed, or else is only refused" (
+  seed: u64,
+) {
+  var rng = random.new(seed), cursor = Cursor {}
+  plain = drawn.sheet(edit rng)
+  if plain.columns.is_empty() { return }
+  var pasting = open(Sheet.parse(plain.text())), typing = open(Sheet.parse(plain.text()))
+  for _ in 0..6 {
+    keys = cursor.wander_in_table(edit rng, plain)
+    (_, _) = (pasting.frame_after(keys), typing.frame_after(keys))
+    number =
+      "{Integer.from_int(drawn.between(edit rng, -9, 9)).pow(drawn.between(edit rng, 1, 30))}"
+    (lead, trail) = (blanks[rng.below(blanks.size)], blanks[rng.below(blanks.size)])
+    at = rng.below(number.size + 1)
+    spoiled = number[..at] + strays[rng.below(strays.size)] + number[at..]
+
+    expect pasting.press(paste(lead + spoiled + trail)).last() == not_a_number
+    expect pasting.press("\t" + paste(if at == 0 { spoiled } else { number })).last()
+      == not_in_claims
+    expect pasting.press("\t" + paste(lead + number + trail)) == typing.press(number)
+    expect pasting.state.sheet == typing.state.sheet
+    ending = if rng.below(3) == 0 { escape } else { "\r" }
+    expect pasting.press(ending) == typing.press(ending)
+  }
+
+  expect not pasting.session.has_quit() and pasting.state.export_request is none
 }
 
 fn mark_and_words(outcome: Outcome) -> (Text, Text) {
