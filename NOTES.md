@@ -25,7 +25,7 @@
 10. Adding a column or a claim never hides a figure or a verdict that was there.
 11. A figure is always under its own column's heading, and a verdict beside its own claim.
 12. Once the work is done, the screen and the export don't depend on what was kept in the meantime.
-13. Digits, `-` and Enter in the table never change anything but the terms of the selected guess.
+13. Digits, `-`, Enter and pastes in the table never change anything but the terms of the selected guess.
 14. The program never exits with 0 when its last saved sheet is no longer in the file, or the last
     export that it tried to write failed.
 15. Every undo says what it undid.
@@ -41,6 +41,10 @@
   move down.
 - Only `e` opens a column's formula. In the table, with no line open, Enter does nothing, and leaves any
   message on screen.
+- A whole number that's pasted onto a cell acts as if typed, with the same refusals, and waits for Enter.
+  Spaces of any kind and line breaks around it are ignored, and its sign is an ASCII `-` or `+`. Any other
+  paste into the table or the list of claims is refused with a message, and never acts as keys. That needs
+  a terminal that marks its pastes, as nearly all do.
 - A column is undefined, and wholly blank, if a quotient in it has a known coefficient that isn't
   whole, may have a negative power of q, or has a divisor with no known term other than 0. The
   screen and the export say why. Columns that use it are undefined too, and claims about it are "not

@@ -1,5 +1,6 @@
 // The state of the interface, and what the user can do to it. There are no ports here.
 import big { Integer }
+import unicode
 import ./formula { Mistake }
 import ./kept { Kept }
 import ./results { Results }
@@ -152,13 +153,27 @@ fn App.selected_guess(self) -> List<Integer> {
 }
 
 // Starts typing over the cell under the cursor, which is in a guess or just below it.
-pub fn App.start_coefficient(edit self, first: Char) {
+pub fn App.start_coefficient(edit self, typed: Str) {
   terms = @selected_guess() catch mistake { return @refuse(mistake.message) }
   if @row > terms.size {
     return @refuse("a guess has no gaps, so type q^{terms.size} first")
   }
 
-  @ask(:coefficient, "{first}")
+  @ask(:coefficient, typed)
+}
+
+// A paste with no line open. Text from a book or a web page may have no-break spaces around it.
+pub fn App.paste(edit self, text: Str) {
+  if @pane is :claims {
+    return @refuse("nothing can be pasted into the list. Press a or e first")
+  }
+
+  number = unicode.trim(text)
+  if formula.parse_integer(number) is none {
+    return @refuse("only one whole number can be pasted onto a cell")
+  }
+
+  @start_coefficient(number)
 }
 
 fn App.set_coefficient(edit self, typed: Str) {

@@ -195,7 +195,7 @@ fn table_keys(edit state: App) {
   if ui.is_pressed(:tab) { state.pane = :claims }
   if ui.is_pressed(:backspace) or ui.is_pressed(:delete) { state.erase_last_term() }
   for first in "-0123456789".chars {
-    if ui.is_pressed(:char(first)) { state.start_coefficient(first) }
+    if ui.is_pressed(:char(first)) { state.start_coefficient("{first}") }
   }
 }
 
@@ -220,4 +220,9 @@ fn sheet_keys(edit state: App) {
   if ui.is_pressed(:char('v')) { state.mode = :reading_details }
   if ui.is_pressed(:char('?')) { state.mode = :reading_help }
   if ui.is_pressed(:char('q')) { ui.quit() }
+  ui.on_event(event => {
+    :paste(text) = event else return false
+    state.paste(text)
+    true
+  })
 }
