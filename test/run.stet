@@ -1,6 +1,6 @@
 // Types into the built program, PROGRAM, on a terminal of its own, and checks what it draws. This
 // covers what takes real time or memory: a long calculation, one that would never end, a large
-// export, the largest Hecke operator, and what stays on screen during slow work.
+// export or paste, the largest Hecke operator, and what stays on screen during slow work.
 import exec
 import io
 import net
@@ -98,6 +98,20 @@ fn export_that_runs_out_of_memory() {
   play(steps, [exec.EnvVar { name: "STET_MEMORY", value: "220M" }], exit_code: 1)
 }
 
+fn long_paste() {
+  io.save("sheet.txt", "rows 2\ncolumn g = []\n")
+  digits = "1{"0".repeat(999_998)}7"
+  play([
+    ("", "g = []"),
+    ("\x1b[200~{digits}\n\x1b[201~", "0007"),
+    ("\r5\r", "known through q^1"),
+    ("u", "Undid typing q^1 of g."),
+  ])
+  if io.read_text("sheet.txt") != "rows 2\ncolumn g = [{digits}]\n" {
+    panic("the paste wasn't saved")
+  }
+}
+
 fn large_hecke_operators() {
   io.save("sheet.txt", "rows 200000\ncolumn E4 = 1 + 240*sigma(3)\n")
   steps: List<(Text, Text)> = [
@@ -184,6 +198,7 @@ fn main() {
   long_calculations()
   export_with_little_memory()
   export_that_runs_out_of_memory()
+  long_paste()
   large_hecke_operators()
   reading_during_slow_work()
   reading_after_memory_runs_out()
