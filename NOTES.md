@@ -1,12 +1,7 @@
 # Notes
 
 ## Open questions
-- The ticket "Keep the table on screen" keeps figures and verdicts after any change, but rule 5 forbids
-  those of the sheet as it was. So what a change may have altered isn't kept: an edited column, and the
-  columns and claims that depend on it, show dots and "not checked yet". Should their old figures stay
-  too, marked as old? That would need rule 5 to change.
-- For the same reason, "holds through q^99" isn't kept when 100 rows become 200, since the sheet as it
-  is now may fail at q^121. Those words would still be true, though. Should they stay?
+None.
 
 ## Rules that must always hold
 1. Every coefficient that I see is the exact integer, however large it is.

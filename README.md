@@ -10,7 +10,9 @@ first counterexample.
     ./qsheet week2.txt --empty --export week2.csv  # a new, empty sheet
 
 The sheet is saved at each change, as plain text. `x` exports to coefficients.csv, or to the file
-that `--export` names.
+that `--export` names. If either file can't be written, the top line says NOT SAVED or NOT EXPORTED until
+it can, and if that's still so at the end, the reason is printed and the exit code isn't 0. An unsaved
+sheet is printed too. So is one that this run saved, if its file has since been changed or removed.
 
 Use a terminal of 80 columns and at least 17 lines. That has room for a row of the table, a full list
 of claims and a message of two lines. The help fits in 24 lines, and scrolls in fewer.
@@ -32,13 +34,13 @@ of claims and a message of two lines. The help fits in 24 lines, and scrolls in 
 |-|-|
 | arrows, PgUp, PgDn, Home, End, `g` | Move, or go to a power |
 | `a`, `e`, `d` | Add, edit or delete a column, or in the list of claims, a claim |
-| a digit or `-`, Backspace | Type a term of a guess, or erase its last term |
+| a digit or `-`, Backspace | Type a term of a guess, or erase its last term. You can also paste one whole number |
 | `m` | Claim that this column is multiplicative |
 | `h` | Claim that it's an eigenform, as in `f is an eigenform of weight 12` |
 | `c` | Compare it with another column, as in `f = g` or `f = g mod 691` |
 | Tab | Switch between the table and the claims. Enter on a claim goes to its counterexample |
 | `v` | View every digit of a cell or a counterexample, and the whole of a long claim |
-| `r`, `u`, `x`, `?`, `q` | Set the number of rows, undo, export, help, quit |
+| `r`, `u`, `x`, `?`, `q` | Set the number of rows, undo (which says what it undid), export, help, quit |
 
 ## Columns
 Press `a`, and type `NAME = FORMULA`.
@@ -113,6 +115,13 @@ One CSV file has three parts, with an empty line between them: the table, each c
 and how far it's known, and each claim's verdict with its first counterexample. Every digit is
 written. Spreadsheets round numbers of more than 15 digits, so import those columns as text.
 
+## Limits
+- **A multiplicative claim tests only a(1) before q^6,** and a term at a prime power only once a product
+  uses it. So `[0, 1, 5, 5, 5, 5]` holds through q^5, and a(4) has no test until q^12 is known. If a(1) is
+  0, though, the first later term that isn't 0 fails it.
+- **The old table takes memory while the new one is worked out,** so a restart may help after running out.
+- **An export can't be interrupted by a key,** not even Ctrl-C. The screen waits until it's done.
+
 ## What's proved
 For series of any length and integers of any size:
 - **The checks.** When a claim "holds through" a position, that's the last one where its coefficients
@@ -165,7 +174,10 @@ Other tests cover:
   a claim hides nothing, and that the finished screen is the same as if there had been no wait.
 - The keys and undo, that an edit changes only what's selected, and that the screen says when a typed
   term replaces another.
+- That digits, `-`, Enter and pastes in the table change only the selected guess's terms, that a paste acts
+  as its number does when typed or else is refused, and that every undo says what it undid.
 - Saving, with a failing disk, a power cut or a second copy of the program.
+- That the exit code isn't 0 if the last saved sheet has left its file, or the last export failed.
 - That an export asks before it replaces anything but its own last file, and works when memory is short.
 
 A sheet's names are checked at run time, on loading and at each change: that they differ, that each

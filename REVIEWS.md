@@ -1,4 +1,6 @@
 # Reviews
+The owner has settled all twelve questions below. The program changed for 1, 7, 8, 9 and 12, as NOTES.md
+now says. It stays as it is for the others, and README.md gives 2, 4 and 10 as limits.
 
 ## 2027-01-07, at a340d8c
 **No bug was found.** All of this was tried on the built program, in a terminal:
