@@ -9,11 +9,6 @@ first counterexample.
     ./qsheet                                       # sheet.txt, which starts as an example
     ./qsheet week2.txt --empty --export week2.csv  # a new, empty sheet
 
-The sheet is saved at each change, as plain text. `x` exports to coefficients.csv, or to the file
-that `--export` names. If either file can't be written, the top line says NOT SAVED or NOT EXPORTED until
-it can, and if that's still so at the end, the reason is printed and the exit code isn't 0. An unsaved
-sheet is printed too. So is one that this run saved, if its file has since been changed or removed.
-
 Use a terminal of 80 columns and at least 17 lines. That has room for a row of the table, a full list
 of claims and a message of two lines. The help fits in 24 lines, and scrolls in fewer.
 
@@ -110,10 +105,30 @@ made it's not checked.
 **Passing doesn't show that a series is modular.** It shows only that the known coefficients obey
 these relations. With a(0) = 0, no test involves a(p) for a prime p until q^(2p) is known.
 
+## Saving
+The sheet is saved as plain text at each change or undo, and a new sheet has no file until then. `--empty`
+does nothing to a sheet that already has one.
+
+A file that something else has changed is never overwritten. If a save fails for that or any other reason,
+the top line says NOT SAVED until one succeeds. A run that has saved also reads the file again at the end,
+and counts the sheet as unsaved if the file is missing, has other text or can't be read. A sheet that's
+unsaved at the end is printed with the reason, so that you can copy it. The exit code is then 1, even after
+the key Ctrl-C, or the signal's code if a signal ended the program.
+
 ## The export
-One CSV file has three parts, with an empty line between them: the table, each column's definition
-and how far it's known, and each claim's verdict with its first counterexample. Every digit is
-written. Spreadsheets round numbers of more than 15 digits, so import those columns as text.
+`x` writes coefficients.csv, or the file that `--export` names. It has three parts, with an empty line
+between them: the table, each column's definition and how far it's known, and each claim's verdict with its
+first counterexample. Every digit is written. Spreadsheets round numbers of more than 15 digits, so import
+those columns as text.
+
+The export asks before it replaces a file, unless this run exported that file and it hasn't changed since.
+It refuses to replace the sheet's own file, though it can't notice a link between the two names until that
+file exists.
+
+If the export can't be written, even for lack of memory, the top line says NOT EXPORTED and why until one
+succeeds, unless it has to say NOT SAVED. If none has succeeded by the end, the reason is printed, and the
+exit code is as for an unsaved sheet. Answering `n`, or a refusal for an unfinished table or the sheet's own
+file, isn't such a failure, and doesn't clear one.
 
 ## Limits
 - **A multiplicative claim tests only a(1) before q^6,** and a term at a prime power only once a product
