@@ -1,8 +1,8 @@
 // These tests run the real main on a simulated machine, so waiting takes no time.
 import extra/tui
 import server/scenarios {
-  HostProcess, becomes_true, power_loss, read_file, remove_file, run_command, set_disk_fault,
-  start_command, wait, write_file,
+  HostProcess, becomes_true, power_loss, read_file, read_file_bytes, remove_file, run_command,
+  set_disk_fault, start_command, wait, write_file,
 }
 
 const down = "\x1b[B"
@@ -47,6 +47,15 @@ test "terms that are typed in the wrong place write nothing" with scenarios {
     press(program, "{right.repeat(4)}g6\r-6048\r-16744\r", "a guess has no gaps, so type q^5 first")
     press(program, "{left}{left}4\r0\r", "only a guess has terms to type")
     expect exit_code_after(program, "q") == 0 and read_file("sheet.txt") is none
+  })
+}
+
+test "an edit that changes nothing can't be undone, and writes nothing" with scenarios {
+  scenarios.run(main, autostart: false, () => {
+    program = launch("")
+    press(program, "e\rr100\ru", "Not done: there's nothing to undo")
+    expect exit_code_after(program, "q") == 0
+    expect read_file("sheet.txt") is none and read_file("coefficients.csv") is none
   })
 }
 
@@ -205,6 +214,16 @@ test "a file that isn't a sheet is left alone" with scenarios {
   })
 }
 
+test "a file that isn't text is left alone" with scenarios {
+  scenarios.run(main, autostart: false, () => {
+    bytes: List<u8> = [0xFF]
+    write_file("sheet.txt", bytes)
+    result = run_command("")
+    expect result.exit_code == 1 and result.stderr == "qsheet: sheet.txt: it isn't UTF-8 text\n"
+    expect read_file_bytes("sheet.txt") == bytes
+  })
+}
+
 test "it says so if there's no terminal" with scenarios {
   scenarios.run(main, autostart: false, () => {
     result = run_command("")
@@ -234,6 +253,20 @@ test "an export asks before it replaces a file, and says if it fails" with scena
     set_disk_fault(:ok)
     press(program, "xy", "Exported to out.csv")
     expect exit_code_after(program, "q") == 0
+  })
+}
+
+test "a pasted y doesn't answer the export's question, and Esc drops it" with scenarios {
+  scenarios.run(main, autostart: false, () => {
+    write_file("coefficients.csv", "precious")
+    program = launch("")
+    press(program, "x", "Replace it?")
+    program.type_text("\x1b[200~y\x1b[201~")
+    wait(1s)
+    expect screen(program).contains("Replace it?")
+    program.type_text("\x1b")
+    expect becomes_true(5s, () => not screen(program).contains("Replace it?"))
+    expect exit_code_after(program, "q") == 0 and read_file("coefficients.csv") == "precious"
   })
 }
 

@@ -13,6 +13,7 @@ const left = "\x1b[D"
 const escape = "\x1b"
 const clear_line = "\x15"
 const end = "\x1b[F"
+const delete = "\x1b[3~"
 
 type Screen { state: App, session: ui.Session, is_slow: Bool = false }
 
@@ -226,6 +227,12 @@ test "typing a guess leaves the terms above it, and a counterexample among them"
   expect lines.has(s3_holds) and lines.has("? g = s3 not checked yet")
 }
 
+test "with nothing to select, v still says that the sheet is being worked out" {
+  var screen = open_slow(Sheet.empty())
+  working = "Workingout7rows…Youcangoonediting,orundo(u)."
+  expect dialog_text(screen.frame_after("r7\r{each("", "\t")}v")) == working
+}
+
 test "the table and the verdicts stay if the work stops" {
   var screen = open_slow(Sheet.example())
   before = screen.press("").last_items(6)[..4].join("\n")
@@ -314,6 +321,17 @@ test "Enter on a claim goes to its counterexample" {
 test "Enter on a claim that holds goes to the last power that was checked" {
   var screen = open(Sheet.parse("column f = q\ncolumn g = [0, 1, 0]\nclaim g = f"))
   expect screen.press("\t\r").has("known through q^2 q^2: 0")
+}
+
+test "Esc, or going to a power, leaves the list of claims for the table" {
+  var screen = open(Sheet.example())
+  claims_hint = "Enter go there a add e edit d delete Tab table x export ? help q quit"
+  table_hint = "a add e edit m multiplicative c compare Tab claims x export ? help q quit"
+  expect screen.press("\t").last() == claims_hint
+  expect screen.press(escape).last() == table_hint and screen.state.pane is :grid
+  expect screen.press("\tg7\r").last() == table_hint and screen.state.pane is :grid
+  expect ui.highlighted_text(screen.frame_after("")).trim() == "82560"
+  expect (screen.state.row, screen.state.column) == (7, 0)
 }
 
 test "a claim can be edited and deleted" {
@@ -442,6 +460,14 @@ test "terms that are typed in the wrong place stay refused, and only e opens a f
   expect screen.press("e").has("Column Delta = q*prod(1 - q^n)^24")
 }
 
+test "the Delete key erases a guess's last term" {
+  var screen = example_at_guess(0)
+  lines = screen.press(delete)
+  expect lines.last() == "Erased the guess at q^4." and screen.state.row == 4
+  expect lines.has("guess = [0, 1, -24, 252]")
+  expect lines.has("✓ guess = Delta holds through q^3, not checked further")
+}
+
 test "a second Enter between two terms does nothing" {
   var screen = example_at_guess(5)
   expect screen.press("4830\r\r-6048\r").has("guess = [0, 1, -24, 252, 576, 4830, -6048]")
@@ -461,6 +487,12 @@ test "a pasted number starts a term, as a typed one does" {
   expect screen.press(escape).has(longer) and screen.state.mode is :browsing
   expect screen.press(down + down + paste("5"))
     .has("Not done: a guess has no gaps, so type q^6 first")
+}
+
+test "a pasted number may have a plus sign and leading zeros" {
+  var screen = example_at_guess(5)
+  expect screen.press(paste("+007")).has("Coefficient +007")
+  expect screen.press("\r").has("guess = [0, 1, -24, 252, 576, 7]")
 }
 
 const not_a_number = "Not done: only one whole number can be pasted onto a cell"
@@ -502,6 +534,13 @@ test "undo names the rows, a claim or a column" {
   expect screen.press("u").last() == "Undid adding the column b."
 }
 
+test "undo names a deleted column, and both names of a renamed one" {
+  var screen = open(Sheet.example())
+  expect screen.press("ab = q\re{clear_line}c = q\rd").last() == "Deleted c. Press u to undo."
+  expect screen.press("u").last() == "Undid deleting the column c."
+  expect screen.press("u").last() == "Undid editing the column b and renaming it c."
+}
+
 test "what undo says is cut to one line" {
   var screen = open(Sheet.parse("column {"g".repeat(200)} = []"))
   expect screen.press("7\ru").last() == "Undid typing q^0 of {"g".repeat(59)}…"
@@ -514,6 +553,13 @@ test "v shows every digit of a long coefficient or counterexample" {
       screen.press(keys).filter_map(line => line.split_text("│").list().reversed().get(1))
     expect inside_dialog.join("").replace(" ", "").contains("7".repeat(300))
   }
+}
+
+test "v says so if there are no columns or no claims, and Enter closes that" {
+  var screen = open(Sheet.empty())
+  expect dialog_text(screen.frame_after("v")) == "Therearenocolumns."
+  expect not screen.frame_after("\r").text().contains("There are no columns.")
+  expect dialog_text(screen.frame_after("\tv")) == "Therearenoclaims."
 }
 
 test "the help fits an ordinary terminal, and takes the keys until it's closed" {
