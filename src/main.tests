@@ -4,10 +4,7 @@ import server/scenarios {
   HostProcess, becomes_true, power_loss, read_file, read_file_bytes, remove_file, run_command,
   set_disk_fault, start_command, wait, write_file,
 }
-
-const down = "\x1b[B"
-const right = "\x1b[C"
-const left = "\x1b[D"
+import ./keystrokes { down, escape, left, paste, right }
 
 fn screen(program: HostProcess) -> Text {
   var pane = tui.Pane.new(80, 24, 0)
@@ -261,10 +258,10 @@ test "a pasted y doesn't answer the export's question, and Esc drops it" with sc
     write_file("coefficients.csv", "precious")
     program = launch("")
     press(program, "x", "Replace it?")
-    program.type_text("\x1b[200~y\x1b[201~")
+    program.type_text(paste("y"))
     wait(1s)
     expect screen(program).contains("Replace it?")
-    program.type_text("\x1b")
+    program.type_text(escape)
     expect becomes_true(5s, () => not screen(program).contains("Replace it?"))
     expect exit_code_after(program, "q") == 0 and read_file("coefficients.csv") == "precious"
   })

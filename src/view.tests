@@ -1,45 +1,13 @@
-// A Session runs the view with no terminal.
 import big { Integer }
 import random { Rng }
 import ./drawn
+import ./driver { Screen, open, open_slow, spaced }
+import ./keystrokes {
+  backspace, clear_line, delete, down, end, escape, home, left, page_down, page_up, paste, right,
+  up,
+}
 import ./model { Outcome, PlainSheet }
-import ./results { Results }
 import ./sheet { Sheet }
-
-const up = "\x1b[A"
-const down = "\x1b[B"
-const right = "\x1b[C"
-const left = "\x1b[D"
-const escape = "\x1b"
-const clear_line = "\x15"
-const end = "\x1b[F"
-const delete = "\x1b[3~"
-
-type Screen { state: App, session: ui.Session, is_slow: Bool = false }
-
-fn open(take start: Sheet, size: (Int, Int) = (80, 24)) -> Screen {
-  Screen { state: App.new(start), session: ui.Session.new(size) }
-}
-
-// Types the keys, and returns the frame after them. The sheet is worked out at once, unless
-// `is_slow` is set.
-fn Screen.frame_after(edit self, keys: Str) -> tui.Frame {
-  @session.send_keys(keys)
-  @session.render((edit provider) => with ui.View = edit provider {
-    if @state.current_results() is none and not @is_slow {
-      @state.receive(Frozen.of(Results.of(@state.sheet.value)))
-    }
-
-    show(edit @state)
-  })
-}
-
-// Returns the screen's lines, with single spaces between their words.
-fn Screen.press(edit self, keys: Str) -> List<Text> {
-  @frame_after(keys).text().lines().map(line => spaced(line))
-}
-
-fn spaced(line: Str) -> Text { line.words().list().join(" ") }
 
 test "each row is a power, and unknown coefficients are blank" {
   var screen = open(Sheet.parse("rows 4\ncolumn s = sigma(1)\ncolumn g = [7, -8]"))
@@ -114,14 +82,6 @@ test "until an edit is worked out, nothing that it may have altered is shown" {
   expect screen.state.row == 0 and screen.state.pane is :claims
   screen.is_slow = false
   expect screen.press("").has("✓ f = g holds through q^1, not checked further")
-}
-
-// Works the sheet out, and then nothing more until `is_slow` is cleared.
-fn open_slow(take start: Sheet, size: (Int, Int) = (80, 24)) -> Screen {
-  var screen = open(start, size)
-  _ = screen.press("")
-  screen.is_slow = true
-  screen
 }
 
 const working_on_p = "Working out 100 rows… You can go on editing, or undo (u)."
@@ -291,7 +251,7 @@ test "h starts an eigenform claim, which follows the guess that it's about" {
   expect dialog_text(screen.frame_after("\tv")) == (listed + words).replace(" ", "")
   _ = screen.press("v{up}\r\t{down}\r")
   expect (screen.state.row, screen.state.column) == (4, 4)
-  expect screen.press("\x7f").has("? {listed} not checked: too few terms are known")
+  expect screen.press(backspace).has("? {listed} not checked: too few terms are known")
   expect screen.press("-1472\r").has("✓ {listed} holds through q^4, not checked further")
 }
 
@@ -356,7 +316,7 @@ test "an edit changes what's selected, and nothing else" {
     ("{to_column}ah = 5\r", at, [before[at], "column h = 5"]),
     ("{to_column}{down}-7\r", at, ["column g{at} = [{at}, -7, 2]"]),
     ("{to_column}g3\r7\r", at, ["column g{at} = [{at}, 1, 2, 7]"]),
-    ("{to_column}\x7f", at, ["column g{at} = [{at}, 1]"]),
+    ("{to_column}{backspace}", at, ["column g{at} = [{at}, 1]"]),
     ("{to_column}m", 6, [before[6], "claim g{at} is multiplicative"]),
     ("{to_column}cf\r", 6, [before[6], "claim g{at} = f"]),
     ("{to_column}h4\r", 6, [before[6], "claim g{at} is an eigenform of weight 4"]),
@@ -394,8 +354,9 @@ test "a guess is typed down its column, and its claim follows" {
   expect screen.press("1\r-1\r").has("✓ g = e holds through q^1, not checked further")
   expect screen.press("10\r").has("✗ g = e fails first at q^2: 10 is not -1")
   expect screen.press("g2\r-1\r").has("g = [1, -1, -1]")
-  expect screen.press("\x7f\x7f").has("✓ g = e holds through q^0, not checked further")
-  expect screen.press("\x7f\x7f").has("g = []")
+  expect screen.press("{backspace}{backspace}")
+    .has("✓ g = e holds through q^0, not checked further")
+  expect screen.press("{backspace}{backspace}").has("g = []")
 }
 
 test "typing a guess past the last row doesn't lose a term unannounced" {
@@ -417,7 +378,7 @@ test "no term leaves a guess, and Enter never stays put, without the screen sayi
     if step is :type_term(_) and row > before.size { continue }  // Refusing a gap is tested below.
     lines = screen.press(match step {
       :type_term(term) => "{term}\r"
-      :erase => "\x7f"
+      :erase => backspace
       :go_up => up
       :go_down => down
     })
@@ -429,11 +390,6 @@ test "no term leaves a guess, and Enter never stays put, without the screen sayi
 
     expect message.contains("last row") == (step is :type_term(_) and screen.state.row == row)
   }
-}
-
-fn Screen.guess(self) -> List<Integer> {
-  some(:guess(terms)) = @state.selected_column()?.formula else panic("the cursor is in a guess")
-  terms
 }
 
 test "a term can be typed only where a guess can take it" {
@@ -473,9 +429,6 @@ test "a second Enter between two terms does nothing" {
   expect screen.press("4830\r\r-6048\r").has("guess = [0, 1, -24, 252, 576, 4830, -6048]")
   expect screen.state.row == 7
 }
-
-// What a terminal sends when the text is pasted.
-fn paste(text: Str) -> Text { "\x1b[200~{text}\x1b[201~" }
 
 test "a pasted number starts a term, as a typed one does" {
   var screen = example_at_guess(5)
@@ -571,8 +524,31 @@ test "the help fits an ordinary terminal, and takes the keys until it's closed" 
 }
 
 const some_keys: List<Text> = [
-  "a", "e", "d", "m", "c", "u", "g", "v", "?", "\t", "\r", "\x7f", "\x1b", "\x1b[A", "\x1b[B",
-  "\x1b[C", "\x1b[D", "\x1b[F", "3\r", "-", "r2\r", "ah = g*f\r", "ak = []\r", "cf mod 2\r", "h",
+  "a",
+  "e",
+  "d",
+  "m",
+  "c",
+  "u",
+  "g",
+  "v",
+  "?",
+  "\t",
+  "\r",
+  backspace,
+  escape,
+  up,
+  down,
+  right,
+  left,
+  end,
+  "3\r",
+  "-",
+  "r2\r",
+  "ah = g*f\r",
+  "ak = []\r",
+  "cf mod 2\r",
+  "h",
   "h2\r",
 ]
 
@@ -628,7 +604,7 @@ fn Edit.keys(self, number: Int) -> Text {
     :rename_column => "e{clear_line}renamed{number} = [4, 5]\r"
     :delete_column => "d"
     :type_term => "{number + 10}\r"
-    :erase_term => "\x7f"
+    :erase_term => backspace
     :add_claim => "cf1 mod {number + 10}\r"
     :edit_claim => "\te{clear_line}f1 = g1 mod {number + 10}\r"
     :delete_claim => "\td"
@@ -678,9 +654,9 @@ fn Cursor.wander_in_table(edit self, edit rng: Rng, plain: PlainSheet) -> Text {
     (down.repeat(steps), @row + steps, @column),
     (left.repeat(steps), @row, @column - steps),
     (right.repeat(steps), @row, @column + steps),
-    ("\x1b[5~", @row - 10, @column),
-    ("\x1b[6~", @row + 10, @column),
-    ("\x1b[H", 0, @column),
+    (page_up, @row - 10, @column),
+    (page_down, @row + 10, @column),
+    (home, 0, @column),
     (end, plain.rows - 1, @column),
     ("g{target}\r", target, @column),
   ]
@@ -842,7 +818,20 @@ test "wherever numbers are entered, nothing changes but the terms of the selecte
 const blanks: List<Text> = ["", "", " ", "\n", "\r\n", "\t", "\u{a0}"]
 
 // Any of these keeps a paste from being a whole number, wherever it is among the digits.
-const strays: List<Text> = [",", ".", "d", "q", "u", "x", "\re", "\x7f", "−", "--", "1 1", "1\r1"]
+const strays: List<Text> = [
+  ",",
+  ".",
+  "d",
+  "q",
+  "u",
+  "x",
+  "\re",
+  backspace,
+  "−",
+  "--",
+  "1 1",
+  "1\r1",
+]
 
 test "anywhere, a paste acts as its number does when it's typed, or else is only refused" (
   seed: u64,
@@ -998,7 +987,7 @@ const other_edits: List<Text> = [
   "\te mod 2\r\t",
   "g1\r5\r",
   "g3\r4\r",
-  "\x7f",
+  backspace,
   left,
   right,
   right,
@@ -1023,11 +1012,4 @@ test "while it works, nothing stale is shown, additions hide nothing, and it end
     if not slow.is_slow { expect shown.text() == finished.text() }
     before = now
   }
-}
-
-// If the line is refused, this drops it and goes back to the table.
-fn Screen.frame_after_edit(edit self, keys: Str) -> tui.Frame {
-  _ = @frame_after(keys)
-  (@state.mode, @state.pane) = (:browsing, :grid)
-  @frame_after("")
 }
