@@ -3,6 +3,7 @@ import big { Integer }
 import extra/term_ui as ui
 import extra/tui { Frame }
 import ./app { App }
+import ./readback { spaced }
 import ./results { Results }
 import ./sheet { Sheet }
 import ./view
@@ -45,8 +46,6 @@ pub fn Screen.frame_after_edit(edit self, keys: Str) -> Frame {
 pub fn Screen.press(edit self, keys: Str) -> List<Text> {
   @frame_after(keys).text().lines().map(line => spaced(line))
 }
-
-pub fn spaced(line: Str) -> Text { line.words().list().join(" ") }
 
 // The terms of the guess that the cursor is in.
 pub fn Screen.guess(self) -> List<Integer> {

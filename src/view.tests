@@ -1,12 +1,13 @@
 import big { Integer }
 import random { Rng }
 import ./drawn
-import ./driver { Screen, open, open_slow, spaced }
+import ./driver { Screen, open, open_slow }
 import ./keystrokes {
   backspace, clear_line, delete, down, end, escape, home, left, page_down, page_up, paste, right,
   up,
 }
 import ./model { Outcome, PlainSheet }
+import ./readback { Grid, dialog_text, panes, unspaced }
 import ./sheet { Sheet }
 
 test "each row is a power, and unknown coefficients are blank" {
@@ -75,7 +76,7 @@ test "until an edit is worked out, nothing that it may have altered is shown" {
   working = "Working out 2 rows… You can go on editing, or undo (u)."
   expect lines[1..3] == ["0 │ . 0", "1 │ . 9"]
   expect lines.has(working) and lines.has("? f = g not checked yet")
-  expect dialog_text(screen.frame_after("v")) == working.replace(" ", "")
+  expect dialog_text(screen.frame_after("v")) == unspaced(working)
 
   // Enter doesn't go to the old counterexample.
   _ = screen.press("v\t\r")
@@ -119,13 +120,15 @@ test "a kept column can be scrolled and viewed, under the line that says what's 
   var screen = while_p_is_worked_out()
   lines = screen.press("{right}g99\r")
   expect lines.has("99 │ 1008324 . 241997760") and lines.has(working_on_p)
-  expect dialog_text(screen.frame_after("v")) == "E4=1+240*s3knownthroughq^99q^99:241997760"
-  expect dialog_text(screen.frame_after("v{left}v")) == working_on_p.replace(" ", "")
+  expect dialog_text(screen.frame_after("v"))
+    == unspaced("E4 = 1 + 240*s3  known through q^99  q^99: 241997760")
+  expect dialog_text(screen.frame_after("v{left}v")) == unspaced(working_on_p)
 }
 
 test "a kept counterexample can be viewed and gone to" {
   var screen = while_p_is_worked_out()
-  expect dialog_text(screen.frame_after("\t{down}v")) == "g=s3failsfirstatq^3:27isnot28"
+  expect dialog_text(screen.frame_after("\t{down}v"))
+    == unspaced("g = s3  fails first at q^3: 27 is not 28")
   expect ui.highlighted_text(screen.frame_after("v\r")).trim() == "27"
   expect (screen.state.row, screen.state.column) == (3, 3)
 }
@@ -134,7 +137,7 @@ test "verdicts stay beside their own claims as others come and go" {
   var screen = while_p_is_worked_out()
   unchecked = "? P is multiplicative not checked yet"
   expect screen.press("m").last_items(5)[..3] == [s3_holds, g_fails, unchecked]
-  expect dialog_text(screen.frame_after("\tv")) == working_on_p.replace(" ", "")
+  expect dialog_text(screen.frame_after("\tv")) == unspaced(working_on_p)
   expect screen.press("v{up}{up}d").last_items(4)[..2] == [g_fails, unchecked]
 }
 
@@ -165,9 +168,10 @@ test "with more rows, the old ones and a counterexample stay, but not how far a 
   lines = screen.press("r200\r{right}g99\r")
   expect lines.has("99 │ 1008324 . 241997760") and lines.has("100 │ . . .")
   expect lines.has(g_fails) and lines.has("? s3 is multiplicative not checked yet")
-  working = "Workingout200rows…Youcangoonediting,orundo(u)."
-  expect dialog_text(screen.frame_after("v")) == "E4=1+240*s3{working}q^99:241997760"
-  expect dialog_text(screen.frame_after("v{down}v")) == working
+  working = "Working out 200 rows… You can go on editing, or undo (u)."
+  expect dialog_text(screen.frame_after("v"))
+    == unspaced("E4 = 1 + 240*s3  {working}  q^99: 241997760")
+  expect dialog_text(screen.frame_after("v{down}v")) == unspaced(working)
 }
 
 test "with fewer rows, a counterexample stays only if it's still in the table" {
@@ -189,8 +193,8 @@ test "typing a guess leaves the terms above it, and a counterexample among them"
 
 test "with nothing to select, v still says that the sheet is being worked out" {
   var screen = open_slow(Sheet.empty())
-  working = "Workingout7rows…Youcangoonediting,orundo(u)."
-  expect dialog_text(screen.frame_after("r7\r{each("", "\t")}v")) == working
+  working = "Working out 7 rows… You can go on editing, or undo (u)."
+  expect dialog_text(screen.frame_after("r7\r{each("", "\t")}v")) == unspaced(working)
 }
 
 test "the table and the verdicts stay if the work stops" {
@@ -201,7 +205,7 @@ test "the table and the verdicts stay if the work stops" {
   lines = screen.press("abig = 2^72057594037927936\r")
   expect lines[4] == "3 │ 6720 . -122976 252 252 252 177148" and lines.has(stopped)
   expect lines.last_items(6)[..4].join("\n") == before
-  expect dialog_text(screen.frame_after("v")) == stopped.replace(" ", "")
+  expect dialog_text(screen.frame_after("v")) == unspaced(stopped)
 }
 
 test "a line that's refused stays to be corrected, and Esc drops it" {
@@ -248,7 +252,7 @@ test "h starts an eigenform claim, which follows the guess that it's about" {
   expect lines.any(line => line.starts_with("✗ {listed} fails first at q^4:"))
   expect lines[5] == "4 │ 17520 -532728 -1472 -1472 576✗ 4196353"
   words = "fails first at q^4: a(1) * T2(2) = 1 * 2624 = 2624, but a(2) * a(2) = -24 * -24 = 576"
-  expect dialog_text(screen.frame_after("\tv")) == (listed + words).replace(" ", "")
+  expect dialog_text(screen.frame_after("\tv")) == unspaced(listed + words)
   _ = screen.press("v{up}\r\t{down}\r")
   expect (screen.state.row, screen.state.column) == (4, 4)
   expect screen.press(backspace).has("? {listed} not checked: too few terms are known")
@@ -502,17 +506,15 @@ test "what undo says is cut to one line" {
 test "v shows every digit of a long coefficient or counterexample" {
   var screen = open(Sheet.parse("column a = 7*(10^300 - 1)/9\ncolumn b = 0\nclaim a = b"))
   for keys in ["v", "v\tv"] {
-    inside_dialog =
-      screen.press(keys).filter_map(line => line.split_text("│").list().reversed().get(1))
-    expect inside_dialog.join("").replace(" ", "").contains("7".repeat(300))
+    expect dialog_text(screen.frame_after(keys)).contains("7".repeat(300))
   }
 }
 
 test "v says so if there are no columns or no claims, and Enter closes that" {
   var screen = open(Sheet.empty())
-  expect dialog_text(screen.frame_after("v")) == "Therearenocolumns."
+  expect dialog_text(screen.frame_after("v")) == unspaced("There are no columns.")
   expect not screen.frame_after("\r").text().contains("There are no columns.")
-  expect dialog_text(screen.frame_after("\tv")) == "Therearenoclaims."
+  expect dialog_text(screen.frame_after("\tv")) == unspaced("There are no claims.")
 }
 
 test "the help fits an ordinary terminal, and takes the keys until it's closed" {
@@ -690,54 +692,29 @@ fn stands_for(shown: Str, full: Str) -> Bool {
   full.starts_with(start) and full.ends_with(rest) and start.size + rest.size < full.size
 }
 
-// The word whose last character is at this place in the line, or "" if that's a space.
-fn word_ending_at(line: Str, last: Int) -> Text {
-  chars = line.char_list()
-  var word = ""
-  for at in reverse 0..=last {
-    if chars.get(at) is none | some(' ') | some('✗') { break }
-    word = "{chars[at]}{word}"
-  }
-
-  word
+fn is_counterexample(plain: PlainSheet, name: Str, row: Int) -> Bool {
+  plain.claims.any(
+    listed => listed.outcome is :refuted(at, _) and at == row and listed.subjects.has(name)
+  )
 }
 
-// Reads the table as a user would: a figure belongs to the heading above it and the number beside
-// it.
-fn expect_table(lines: [Str], plain: PlainSheet, cursor: Cursor) {
-  // Each heading, with where it ends, since a column is aligned to the right.
-  chars = lines[0].char_list()
-  var headings = List<(Text, Int)>()
-  for at in 0..chars.size {
-    word = word_ending_at(lines[0], at)
-    if chars.get(at + 1) is none | some(' ') and word is not "" | "n" | "‹" | "›" {
-      headings.push((word, at))
-    }
-  }
+fn expect_table(shown: Grid, plain: PlainSheet, cursor: Cursor) {
+  first = plain.columns.find_where(column => column.name == shown.headings[0])
+    else panic("no column is named {shown.headings[0]}")
+  columns = plain.columns[first..first + shown.headings.size]
+  expect shown.headings == columns.map(column => column.name)
+  expect first <= cursor.column < first + columns.size
+  expect shown.has_more_to_left == (first > 0)
+  expect shown.has_more_to_right == (first + columns.size < plain.columns.size)
 
-  first = plain.columns.find_where(column => column.name == headings[0].0)
-    else panic("no column is named {headings[0].0}")
-  expect first <= cursor.column < first + headings.size
-  expect lines[0].contains("‹") == (first > 0)
-  expect lines[0].contains("›") == (first + headings.size < plain.columns.size)
-
-  rows = lines[1..].filter(line => not line.is_blank())
-  top = rows[0].cut_text("│").0.trim().to_int() else panic("a row has no number")
-  expect rows.size == min(plain.rows, lines.size - 1)
-  expect top <= cursor.row < top + rows.size and top + rows.size <= plain.rows
-  for offset, line in rows {
-    row = top + offset
-    expect line.trim().starts_with("{row} │")
-    for index, (heading, last) in headings {
-      column = plain.columns[first + index]
-      expect heading == column.name
-      expect stands_for(word_ending_at(line, last), column.cell(row))
-      is_counterexample = plain.claims.any(
-        listed => listed.outcome is :refuted(at, _)
-          and at == row
-          and listed.subjects.has(column.name)
-      )
-      expect (line.char_list().get(last + 1) == '✗') == is_counterexample
+  top = shown.rows[0].power
+  expect shown.rows.size == min(plain.rows, shown.room)
+  expect top <= cursor.row < top + shown.rows.size and top + shown.rows.size <= plain.rows
+  for offset, row in shown.rows {
+    expect row.power == top + offset
+    for index, column in columns {
+      expect stands_for(row.cells[index].text, column.cell(row.power))
+      expect row.cells[index].is_marked == is_counterexample(plain, column.name, row.power)
     }
   }
 }
@@ -747,11 +724,11 @@ fn cell_in_words(plain: PlainSheet, cursor: Cursor) -> Text {
   "q^{cursor.row}: {if cursor.row < column.terms.size { column.cell(cursor.row) } else { "blank" }}"
 }
 
-fn expect_selection(lines: [Str], plain: PlainSheet, cursor: Cursor) {
+fn expect_selection(lines: [Text], plain: PlainSheet, cursor: Cursor) {
   column = plain.columns[cursor.column]
   cell = if column.problem is none { " {cell_in_words(plain, cursor)}" } else { "" }
-  expect stands_for(spaced(lines[0]), column.line)
-  expect stands_for(spaced(lines[1]), column.status() + cell)
+  expect stands_for(lines[0], column.line)
+  expect stands_for(lines[1], column.status() + cell)
 }
 
 test "wherever the cursor goes, each figure is under its own column and power" (seed: u64) {
@@ -762,10 +739,9 @@ test "wherever the cursor goes, each figure is under its own column and power" (
   var screen = open(Sheet.parse(plain.text()), size)
   for _ in 0..12 {
     frame = screen.frame_after(cursor.wander(edit rng, plain))
-    text = frame.text()
-    panes = text.lines().split_where(line => line.starts_with("──"))
-    expect_table(panes[0], plain, cursor)
-    expect_selection(panes[1], plain, cursor)
+    shown = panes(frame)
+    expect_table(shown.grid, plain, cursor)
+    expect_selection(shown.selection, plain, cursor)
     if not cursor.is_in_claims {
       highlighted = ui.highlighted_text(frame)
       expect stands_for(highlighted.trim(), plain.columns[cursor.column].cell(cursor.row))
@@ -888,7 +864,7 @@ test "at 80 columns an eigenform claim shows beside its position, and v shows a 
     "✗ guess is an eigenform of weight 12,… fails first at q^4: a(1) * T2(2) = 1 * …"
   )
   words = "fails first at q^4: a(1) * T2(2) = 1 * -1472 = -1472, but a(2) * a(2) = -24 * -24 = 576"
-  expect dialog_text(screen.frame_after("v")) == (long + words).replace(" ", "")
+  expect dialog_text(screen.frame_after("v")) == unspaced(long + words)
 }
 
 test "however the list is scrolled, each claim has its own verdict" (seed: u64) {
@@ -901,8 +877,7 @@ test "however the list is scrolled, each claim has its own verdict" (seed: u64) 
     keys = if cursor.is_in_claims { "" } else { "\t" }
     cursor.is_in_claims = true
     frame = screen.frame_after(keys + cursor.wander_in_claims(edit rng, plain))
-    text = frame.text()
-    lines = text.lines().split_where(line => line.starts_with("──"))[2].map(line => spaced(line))
+    lines = panes(frame).claims
     var first = 0
     if count < plain.claims.size {
       first = (lines[count].words().get(1)?.to_int() else panic("it gives no range")) - 1
@@ -922,13 +897,6 @@ test "however the list is scrolled, each claim has its own verdict" (seed: u64) 
   }
 }
 
-// What's inside the dialog, without spaces, since a line may be wrapped anywhere.
-fn dialog_text(frame: tui.Frame) -> Text {
-  text = frame.text()
-  inside = text.lines().split_where(line => line.contains("╭") or line.contains("╰"))[1]
-  inside.filter_map(line => line.split_text("│").list().reversed().get(1)).join("").replace(" ", "")
-}
-
 test "v shows the cell or the claim that's selected" (seed: u64) {
   var rng = random.new(seed), cursor = Cursor {}
   plain = drawn.sheet(edit rng)
@@ -937,32 +905,28 @@ test "v shows the cell or the claim that's selected" (seed: u64) {
   for _ in 0..4 {
     shown = dialog_text(screen.frame_after(cursor.wander_in_table(edit rng, plain) + "v"))
     column = plain.columns[cursor.column]
-    expect shown == (column.line + column.status() + cell_in_words(plain, cursor)).replace(" ", "")
+    expect shown == unspaced(column.line + column.status() + cell_in_words(plain, cursor))
     _ = screen.frame_after("v")
   }
 
   _ = screen.frame_after("\t")
   for listed in plain.claims {
     expect dialog_text(screen.frame_after("v"))
-      == (listed.line + mark_and_words(listed.outcome).1).replace(" ", "")
+      == unspaced(listed.line + mark_and_words(listed.outcome).1)
     _ = screen.frame_after("v{down}")
   }
 }
 
 // Each figure, blank, mark and verdict on a screen that has room for them all, with its place.
 fn readings(frame: tui.Frame) -> Set<Text> {
-  text = frame.text()
-  panes = text.lines().split_where(line => line.starts_with("──"))
-  var seen = Set.of(panes[2].map(line => spaced(line)))
+  shown = panes(frame)
+  var seen = Set.of(shown.claims)
   seen.retain(line => not line.ends_with("not checked yet") and not line.starts_with("No claims"))
-  headings = panes[0][0]
-  for last in 0..headings.size {
-    name = word_ending_at(headings, last)
-    if headings.get(last + 1) is not none | some(' ') or name is "" | "n" { continue }
-    for row, line in panes[0][1..].filter(line => not line.is_blank()) {
-      cell = word_ending_at(line, last)
-      if cell != "." { _ = seen.add("{name} has {cell} at {row}") }
-      if line.char_list().get(last + 1) == '✗' { _ = seen.add("{name} is marked at {row}") }
+  for row in shown.grid.rows {
+    for index, name in shown.grid.headings {
+      cell = row.cells[index]
+      if cell.text != "." { _ = seen.add("{name} has {cell.text} at {row.power}") }
+      if cell.is_marked { _ = seen.add("{name} is marked at {row.power}") }
     }
   }
 
