@@ -1,7 +1,11 @@
-import ./driver { Screen, open, open_slow }
+// Hand-written cases of the screen and its keys. Those with unfinished work are in waiting.tests,
+// and the drawn ones are in drawn_screens.tests and drawn_edits.tests.
+import ./driver { Screen, open }
 import ./keystrokes { backspace, clear_line, delete, down, end, escape, left, paste, right, up }
 import ./readback { dialog_text, unspaced }
 import ./sheet { Sheet }
+
+// The table
 
 test "each row is a power, and unknown coefficients are blank" {
   var screen = open(Sheet.parse("rows 4\ncolumn s = sigma(1)\ncolumn g = [7, -8]"))
@@ -46,6 +50,8 @@ test "17 lines have room for a row of the table, a full list of claims and a ref
   ]
 }
 
+// Columns and rows
+
 test "a column is added after the cursor, and a q in its formula doesn't quit" {
   var screen = open(Sheet.parse(""))
   expect screen.press("edh").has("This sheet has no columns yet.")
@@ -59,146 +65,6 @@ test "editing a column changes those that use it" {
   expect screen.press("e + q\r")[2] == "1 │ 2 4"
   expect screen.press("u")[2] == "1 │ 1 2"
   expect screen.press("u").has("Not done: there's nothing to undo")
-}
-
-test "until an edit is worked out, nothing that it may have altered is shown" {
-  var screen = open(Sheet.parse("rows 2\ncolumn f = 7*q\ncolumn g = [0, 9]\nclaim f = g"))
-  expect screen.press("").has("✗ f = g fails first at q^1: 7 is not 9")
-  screen.is_slow = true
-  lines = screen.press("e + 2*q\r")
-  working = "Working out 2 rows… You can go on editing, or undo (u)."
-  expect lines[1..3] == ["0 │ . 0", "1 │ . 9"]
-  expect lines.has(working) and lines.has("? f = g not checked yet")
-  expect dialog_text(screen.frame_after("v")) == unspaced(working)
-
-  // Enter doesn't go to the old counterexample.
-  _ = screen.press("v\t\r")
-  expect screen.state.row == 0 and screen.state.pane is :claims
-  screen.is_slow = false
-  expect screen.press("").has("✓ f = g holds through q^1, not checked further")
-}
-
-const working_on_p = "Working out 100 rows… You can go on editing, or undo (u)."
-const s3_holds = "✓ s3 is multiplicative holds through q^99, not checked further"
-const g_fails = "✗ g = s3 fails first at q^3: 27 is not 28"
-
-// test/run.stet does the same with 100,000 rows, where P really is slow.
-fn while_p_is_worked_out() -> Screen {
-  text = """
-    column s3 = sigma(3)
-    column E4 = 1 + 240*s3
-    column g = [0, 1, 9, 27]
-    claim s3 is multiplicative
-    claim g = s3
-    """
-  var screen = open_slow(Sheet.parse(text))
-  _ = screen.press("aP = 1/prod(1 - q^n)\r")
-  screen
-}
-
-test "figures, blanks, marks and verdicts stay while a new column is worked out" {
-  lines = while_p_is_worked_out().press("")
-  expect lines[..6] == [
-    "n s3 P E4 g",
-    "0 │ 0 . 1 0",
-    "1 │ 1 . 240 1",
-    "2 │ 9 . 2160 9",
-    "3 │ 28✗ . 6720 27✗",
-    "4 │ 73 . 17520",
-  ]
-  expect lines.has(s3_holds) and lines.has(g_fails) and lines.has(working_on_p)
-}
-
-test "a kept column can be scrolled and viewed, under the line that says what's going on" {
-  var screen = while_p_is_worked_out()
-  lines = screen.press("{right}g99\r")
-  expect lines.has("99 │ 1008324 . 241997760") and lines.has(working_on_p)
-  expect dialog_text(screen.frame_after("v"))
-    == unspaced("E4 = 1 + 240*s3  known through q^99  q^99: 241997760")
-  expect dialog_text(screen.frame_after("v{left}v")) == unspaced(working_on_p)
-}
-
-test "a kept counterexample can be viewed and gone to" {
-  var screen = while_p_is_worked_out()
-  expect dialog_text(screen.frame_after("\t{down}v"))
-    == unspaced("g = s3  fails first at q^3: 27 is not 28")
-  expect ui.highlighted_text(screen.frame_after("v\r")).trim() == "27"
-  expect (screen.state.row, screen.state.column) == (3, 3)
-}
-
-test "verdicts stay beside their own claims as others come and go" {
-  var screen = while_p_is_worked_out()
-  unchecked = "? P is multiplicative not checked yet"
-  expect screen.press("m").last_items(5)[..3] == [s3_holds, g_fails, unchecked]
-  expect dialog_text(screen.frame_after("\tv")) == unspaced(working_on_p)
-  expect screen.press("v{up}{up}d").last_items(4)[..2] == [g_fails, unchecked]
-}
-
-test "figures stay under their own headings through more edits and an undo" {
-  var screen = while_p_is_worked_out()
-  lines = screen.press("e{clear_line}P = 1/prod(1 + q^n)\r{right}d")
-  expect lines[..6]
-    == ["n s3 P g", "0 │ 0 . 0", "1 │ 1 . 1", "2 │ 9 . 9", "3 │ 28✗ . 27✗", "4 │ 73 ."]
-  expect screen.press("u")[4] == "3 │ 28✗ . 6720 27✗"
-}
-
-test "an edit hides the columns and claims that depend on it, until it's undone" {
-  var screen = while_p_is_worked_out()
-  var lines = screen.press("{left}e + q\r")
-  expect lines[4] == "3 │ . . . 27" and lines.has("? g = s3 not checked yet")
-  lines = screen.press("u")
-  expect lines[4] == "3 │ 28✗ . 6720 27✗" and lines.has(g_fails)
-}
-
-test "a new column doesn't get the figures of one that had its name or its formula" {
-  var screen = while_p_is_worked_out()
-  added = each("E4 = 7", "copy = 1 + 240*s3")
-  expect screen.press("{right}da{added}\r")[4] == "3 │ 28✗ . 27✗ ."
-}
-
-test "with more rows, the old ones and a counterexample stay, but not how far a claim holds" {
-  var screen = while_p_is_worked_out()
-  lines = screen.press("r200\r{right}g99\r")
-  expect lines.has("99 │ 1008324 . 241997760") and lines.has("100 │ . . .")
-  expect lines.has(g_fails) and lines.has("? s3 is multiplicative not checked yet")
-  working = "Working out 200 rows… You can go on editing, or undo (u)."
-  expect dialog_text(screen.frame_after("v"))
-    == unspaced("E4 = 1 + 240*s3  {working}  q^99: 241997760")
-  expect dialog_text(screen.frame_after("v{down}v")) == unspaced(working)
-}
-
-test "with fewer rows, a counterexample stays only if it's still in the table" {
-  var screen = while_p_is_worked_out()
-  expect screen.press("r4\r").has(g_fails)
-  lines = screen.press("r3\r\t{down}\r")
-  expect lines[3] == "2 │ 9 . 2160 9" and lines.has("? g = s3 not checked yet")
-  expect screen.state.pane is :claims
-}
-
-test "typing a guess leaves the terms above it, and a counterexample among them" {
-  var screen = while_p_is_worked_out()
-  var lines = screen.press("{right}{right}g4\r73\r")
-  expect lines[4..6] == ["3 │ 28✗ . 6720 27✗", "4 │ 73 . 17520 ."] and lines.has(g_fails)
-  lines = screen.press("g3\r28\r")
-  expect lines[3..5] == ["2 │ 9 . 2160 9", "3 │ 28 . 6720 ."]
-  expect lines.has(s3_holds) and lines.has("? g = s3 not checked yet")
-}
-
-test "with nothing to select, v still says that the sheet is being worked out" {
-  var screen = open_slow(Sheet.empty())
-  working = "Working out 7 rows… You can go on editing, or undo (u)."
-  expect dialog_text(screen.frame_after("r7\r{each("", "\t")}v")) == unspaced(working)
-}
-
-test "the table and the verdicts stay if the work stops" {
-  var screen = open_slow(Sheet.example())
-  before = screen.press("").last_items(6)[..4].join("\n")
-  screen.state.stop_reason = "the work ran out of memory"
-  stopped = "Stopped: the work ran out of memory. Try fewer rows (r) or undo (u)."
-  lines = screen.press("abig = 2^72057594037927936\r")
-  expect lines[4] == "3 │ 6720 . -122976 252 252 252 177148" and lines.has(stopped)
-  expect lines.last_items(6)[..4].join("\n") == before
-  expect dialog_text(screen.frame_after("v")) == unspaced(stopped)
 }
 
 test "a line that's refused stays to be corrected, and Esc drops it" {
@@ -224,6 +90,8 @@ test "the number of rows can be changed, and the cursor stays in the table" {
   expect screen.press("r121\rg120\r").has("known through q^120 q^120: 16")
   expect screen.press("r7\r").has("known through q^6 q^6: 4")
 }
+
+// Claims
 
 test "m and c make claims about the column under the cursor" {
   var screen = open(Sheet.parse("column s = sigma(1)\ncolumn t = sigma(3)"))
@@ -269,6 +137,22 @@ test "a refused eigenform claim or operator says why, and leaves the sheet as it
   expect screen.state.sheet.value == Sheet.example() and screen.state.past.is_empty()
 }
 
+test "a claim can be edited and deleted" {
+  var screen = open(Sheet.parse("column f = [1]\ncolumn g = 8\nclaim f = g"))
+  expect screen.press("\te mod 7\r").has("✓ f = g mod 7 holds through q^0, not checked further")
+  expect screen.press("af = h\r").has(`Not done: "f = h" needs a column named h`)
+  _ = screen.press(escape)
+  expect screen.press("dde\r").has("No claims yet. Press m or c on a column.")
+}
+
+test "an eigenform claim can be edited, and that undone" {
+  var screen = open(Sheet.parse("rows 9\ncolumn s = sigma(1)"))
+  holding = "✓ s is an eigenform of weight 2 holds through q^8, not checked further"
+  expect screen.press("h2\rh2\r").has(holding) and screen.state.sheet.claims.size == 1
+  expect screen.press("\te, level 2\r").any(line => line.contains("fails first at q^4"))
+  expect screen.press("u").has(holding)
+}
+
 test "Enter on a claim goes to its counterexample" {
   var screen = open(Sheet.example())
   expect screen.press("\t{down.repeat(9)}\r").has("known through q^4 q^4: 576")
@@ -291,59 +175,27 @@ test "Esc, or going to a power, leaves the list of claims for the table" {
   expect (screen.state.row, screen.state.column) == (7, 0)
 }
 
-test "a claim can be edited and deleted" {
-  var screen = open(Sheet.parse("column f = [1]\ncolumn g = 8\nclaim f = g"))
-  expect screen.press("\te mod 7\r").has("✓ f = g mod 7 holds through q^0, not checked further")
-  expect screen.press("af = h\r").has(`Not done: "f = h" needs a column named h`)
-  _ = screen.press(escape)
-  expect screen.press("dde\r").has("No claims yet. Press m or c on a column.")
-}
-
-test "an edit changes what's selected, and nothing else" {
-  at = each(0..3)
-  before = List.filled_by(3, i => "column g{i} = [{i}, 1, 2]")
-    + ["column f = q"]
-    + List.filled_by(3, i => "claim f = f mod {i + 2}")
-  (to_column, to_claim) = (right.repeat(at), "\t" + down.repeat(at))
-
-  // The keys, the line that they change, and what takes its place.
-  edits: List<(Text, Int, List<Text>)> = [
-    ("{to_column}e + q\r", at, ["column g{at} = [{at}, 1, 2] + q"]),
-    ("{to_column}d", at, []),
-    ("{to_column}ah = 5\r", at, [before[at], "column h = 5"]),
-    ("{to_column}{down}-7\r", at, ["column g{at} = [{at}, -7, 2]"]),
-    ("{to_column}g3\r7\r", at, ["column g{at} = [{at}, 1, 2, 7]"]),
-    ("{to_column}{backspace}", at, ["column g{at} = [{at}, 1]"]),
-    ("{to_column}m", 6, [before[6], "claim g{at} is multiplicative"]),
-    ("{to_column}cf\r", 6, [before[6], "claim g{at} = f"]),
-    ("{to_column}h4\r", 6, [before[6], "claim g{at} is an eigenform of weight 4"]),
-    ("{to_claim}e0\r", 4 + at, ["claim f = f mod {at + 2}0"]),
-    ("{to_claim}d", 4 + at, []),
-  ]
-  (keys, line, replacement) = edits[each(0..edits.size)]
-  start = Sheet.parse(before.join("\n"))
-  var screen = open(start)
-  _ = screen.press(keys)
-  after = (before[..line] + replacement + before[line + 1..]).join("\n")
-  expect screen.state.sheet.value.text() == "rows 100\n{after}\n"
-  _ = screen.press("u")
-  expect screen.state.sheet.value == start
-}
-
-test "an eigenform claim can be edited, and that undone" {
-  var screen = open(Sheet.parse("rows 9\ncolumn s = sigma(1)"))
-  holding = "✓ s is an eigenform of weight 2 holds through q^8, not checked further"
-  expect screen.press("h2\rh2\r").has(holding) and screen.state.sheet.claims.size == 1
-  expect screen.press("\te, level 2\r").any(line => line.contains("fails first at q^4"))
-  expect screen.press("u").has(holding)
-}
-
 test "a long list of claims scrolls" {
   var screen = open(Sheet.parse("column f = q"))
   for modulus in 2..=9 { _ = screen.press("cf mod {modulus}\r") }
   expect screen.press("").has("claims 4 to 8 of 8")
   expect screen.press("\t{up.repeat(7)}").has("claims 1 to 5 of 8")
 }
+
+test "at 80 columns an eigenform claim shows beside its position, and v shows a longer one" {
+  long = "guess is an eigenform of weight 12, level 15, character [0, 1, -1, -1, 1]"
+  text = "{Sheet.example().text()}claim Delta is an eigenform of weight 12\nclaim {long}"
+  var screen = open(Sheet.parse(text))
+  lines = screen.press("\t{down.repeat(5)}")
+  expect lines.has("✓ Delta is an eigenform of weight 12 holds through q^99, not checked further")
+  expect lines.has(
+    "✗ guess is an eigenform of weight 12,… fails first at q^4: a(1) * T2(2) = 1 * …"
+  )
+  words = "fails first at q^4: a(1) * T2(2) = 1 * -1472 = -1472, but a(2) * a(2) = -24 * -24 = 576"
+  expect dialog_text(screen.frame_after("v")) == unspaced(long + words)
+}
+
+// Typing a guess
 
 test "a guess is typed down its column, and its claim follows" {
   var screen = open(Sheet.parse("column g = []\ncolumn e = prod(1 - q^n)\nclaim g = e"))
@@ -402,6 +254,8 @@ test "a second Enter between two terms does nothing" {
   expect screen.state.row == 7
 }
 
+// Pasting
+
 test "a pasted number starts a term, as a typed one does" {
   var screen = example_at_guess(5)
   expect screen.press(paste("4830{each("\n", "\r", "\r\n")}")).has("Coefficient 4830")
@@ -442,6 +296,39 @@ test "a paste into an open line is added to it, and one into the help is ignored
   expect screen.state.mode is :reading_help and screen.state.notice is none
 }
 
+// Edits of every kind, and undoing them
+
+test "an edit changes what's selected, and nothing else" {
+  at = each(0..3)
+  before = List.filled_by(3, i => "column g{i} = [{i}, 1, 2]")
+    + ["column f = q"]
+    + List.filled_by(3, i => "claim f = f mod {i + 2}")
+  (to_column, to_claim) = (right.repeat(at), "\t" + down.repeat(at))
+
+  // The keys, the line that they change, and what takes its place.
+  edits: List<(Text, Int, List<Text>)> = [
+    ("{to_column}e + q\r", at, ["column g{at} = [{at}, 1, 2] + q"]),
+    ("{to_column}d", at, []),
+    ("{to_column}ah = 5\r", at, [before[at], "column h = 5"]),
+    ("{to_column}{down}-7\r", at, ["column g{at} = [{at}, -7, 2]"]),
+    ("{to_column}g3\r7\r", at, ["column g{at} = [{at}, 1, 2, 7]"]),
+    ("{to_column}{backspace}", at, ["column g{at} = [{at}, 1]"]),
+    ("{to_column}m", 6, [before[6], "claim g{at} is multiplicative"]),
+    ("{to_column}cf\r", 6, [before[6], "claim g{at} = f"]),
+    ("{to_column}h4\r", 6, [before[6], "claim g{at} is an eigenform of weight 4"]),
+    ("{to_claim}e0\r", 4 + at, ["claim f = f mod {at + 2}0"]),
+    ("{to_claim}d", 4 + at, []),
+  ]
+  (keys, line, replacement) = edits[each(0..edits.size)]
+  start = Sheet.parse(before.join("\n"))
+  var screen = open(start)
+  _ = screen.press(keys)
+  after = (before[..line] + replacement + before[line + 1..]).join("\n")
+  expect screen.state.sheet.value.text() == "rows 100\n{after}\n"
+  _ = screen.press("u")
+  expect screen.state.sheet.value == start
+}
+
 test "undoing terms that are off the screen says which they were" {
   var screen = example_at_guess(5)
   _ = screen.press("4830\r\r-6048\r{left}{end}")
@@ -471,6 +358,8 @@ test "what undo says is cut to one line" {
   expect screen.press("7\ru").last() == "Undid typing q^0 of {"g".repeat(59)}…"
 }
 
+// Dialogs
+
 test "v shows every digit of a long coefficient or counterexample" {
   var screen = open(Sheet.parse("column a = 7*(10^300 - 1)/9\ncolumn b = 0\nclaim a = b"))
   for keys in ["v", "v\tv"] {
@@ -491,17 +380,4 @@ test "the help fits an ordinary terminal, and takes the keys until it's closed" 
   expect help_text.lines().all(line => text.contains(line))
   expect not screen.frame_after("q").text().contains("FORMULAS")
   expect screen.state.past.is_empty() and not screen.session.has_quit()
-}
-
-test "at 80 columns an eigenform claim shows beside its position, and v shows a longer one" {
-  long = "guess is an eigenform of weight 12, level 15, character [0, 1, -1, -1, 1]"
-  text = "{Sheet.example().text()}claim Delta is an eigenform of weight 12\nclaim {long}"
-  var screen = open(Sheet.parse(text))
-  lines = screen.press("\t{down.repeat(5)}")
-  expect lines.has("✓ Delta is an eigenform of weight 12 holds through q^99, not checked further")
-  expect lines.has(
-    "✗ guess is an eigenform of weight 12,… fails first at q^4: a(1) * T2(2) = 1 * …"
-  )
-  words = "fails first at q^4: a(1) * T2(2) = 1 * -1472 = -1472, but a(2) * a(2) = -24 * -24 = 576"
-  expect dialog_text(screen.frame_after("v")) == unspaced(long + words)
 }
