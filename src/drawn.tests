@@ -5,7 +5,7 @@ import ./model { Expression, Operation, PlainSheet, PlainSpace }
 
 pub fn between(edit rng: Rng, low: Int, high: Int) -> Int { low + rng.below(high - low + 1) }
 
-fn one_of(edit rng: Rng, choices: [Text]) -> Text { choices[rng.below(choices.size)] }
+pub fn one_of(edit rng: Rng, choices: [Text]) -> Text { choices[rng.below(choices.size)] }
 
 // These are small, so that zeros at the start and whole quotients are common.
 pub fn small_terms(edit rng: Rng, count: Int) -> List<Int> {

@@ -1,9 +1,9 @@
 // Presses drawn keys, and checks the rules that have to hold whatever is typed.
 import big { Integer }
-import random
+import random { Rng }
 import extra/tui
 import ./cursor { Cursor }
-import ./drawn
+import ./drawn { one_of }
 import ./driver { open, open_slow }
 import ./keystrokes { backspace, clear_line, down, end, escape, left, paste, right, up }
 import ./readback { panes }
@@ -22,56 +22,36 @@ type Edit =
   | delete_claim
   | set_rows
 
-// The keys for the edit. Those with different numbers use different names and values.
-fn Edit.keys(self, number: Int) -> Text {
+// The ways to type the edit, starting in the table of a sheet that has the columns f1 and g1. Edits
+// with different numbers use different names and values. Some text is pasted, so that its q, m or d
+// can't act as a key if there was nothing for e to open.
+fn Edit.spellings(self, number: Int) -> List<Text> {
   match self {
-    :add_column => "anew{number} = [1, 2, 3]\r"
-    :edit_column => "e + q\r"
-    :rename_column => "e{clear_line}renamed{number} = [4, 5]\r"
-    :delete_column => "d"
-    :type_term => "{number + 10}\r"
-    :erase_term => backspace
-    :add_claim => "cf1 mod {number + 10}\r"
-    :edit_claim => "\te{clear_line}f1 = g1 mod {number + 10}\r"
-    :delete_claim => "\td"
-    :set_rows => "r{number + 10}\r"
+    :add_column => ["[1, 2, 3]", "[]", "g1*f1", "hecke(2, f1, weight 2)", "f1/2"].map(
+      source => "anew{number} = {source}\r"
+    )
+    :edit_column => ["e{paste(" + q")}\r"]
+    :rename_column => ["e{clear_line}renamed{number} = [4, 5]\r"]
+    :delete_column => ["d"]
+    :type_term => ["{number}\r"]
+    :erase_term => [backspace]
+    :add_claim => ["m", "cf1\r", "cf1 mod {number}\r", "h{number}\r"]
+    :edit_claim => ["\te{clear_line}f1 = g1 mod {number}\r", "\te{paste(" mod {number}")}\r"]
+    :delete_claim => ["\td"]
+    :set_rows => ["r{number}\r"]
   }
 }
 
-const some_keys: List<Text> = [
-  "a",
-  "e",
-  "d",
-  "m",
-  "c",
-  "u",
-  "g",
-  "v",
-  "?",
-  "\t",
-  "\r",
-  backspace,
-  escape,
-  up,
-  down,
-  right,
-  left,
-  end,
-  "3\r",
-  "-",
-  "r2\r",
-  "ah = g*f\r",
-  "ak = []\r",
-  "cf mod 2\r",
-  "h",
-  "h2\r",
-]
+// The keys that move, undo, or open or close a line or a dialog.
+const single_keys: List<Text> =
+  ["a", "e", "c", "h", "g", "-", "u", "v", "?", "\t", "\r", escape] + [up, down, right, left, end]
 
 test "whatever is pressed, the cursors stay on the sheet and undo leads back" (choices: List<u8>) {
-  start = Sheet.parse("rows 6\ncolumn g = [0, 1]\ncolumn f = sigma(1)\nclaim g = f")
+  start = Sheet.parse("rows 6\ncolumn g1 = [0, 1]\ncolumn f1 = sigma(1)\nclaim g1 = f1")
+  keys = single_keys + Edit.all.flat_map(change => change.spellings(2))
   var screen = open(start, (50, 14))
   for choice in choices.first_items(40) {
-    _ = screen.frame_after(some_keys[choice % some_keys.size])
+    _ = screen.frame_after(keys[choice % keys.size])
     (state, current) = (screen.state, screen.state.sheet.value)
     expect state.row < current.rows and Sheet.parse(current.text()) == current
     expect current.columns.is_empty() or state.selected_column() is not none
@@ -99,14 +79,15 @@ fn differences(first: Sheet, second: Sheet) -> List<Text> {
   words
 }
 
-test "every undo says what it undid" (steps: List<(Edit, u8)>) {
+test "every undo says what it undid" (steps: List<(Edit, u8, u8)>) {
   text = "rows 6\ncolumn g1 = [0, 1]\ncolumn f1 = q\ncolumn g2 = [7, 8, 9]\nclaim g1 = f1"
   var screen = open(Sheet.parse(text), (100, 24)), expected = List<List<Text>>()
-  for number, (change, place) in steps.first_items(10) {
+  for number, (change, place, way) in steps.first_items(10) {
     (row, column) = (place % 3, place % 4)
     _ = screen.press("{left.repeat(20)}{right.repeat(column)}g{row}\r")
     before = screen.state.sheet.value
-    _ = screen.frame_after_edit(change.keys(number))
+    spellings = change.spellings(number + 10)
+    _ = screen.frame_after_edit(spellings[way % spellings.size])
     if screen.state.sheet.value == before { continue }
     var words = differences(before, screen.state.sheet.value)
     if change is :type_term { words.push("q^{row} ") }
@@ -137,29 +118,15 @@ fn readings(frame: tui.Frame) -> Set<Text> {
   seen
 }
 
-const additions: List<Text> = [
-  "ah = g*f\r",
-  "ak = hecke(2, f, weight 2)\r",
-  "ak = f/2\r",
-  "m",
-  "cf\r",
-]
-
-const other_edits: List<Text> = [
-  "e + q\r",
-  "d",
-  "u",
-  "r3\r",
-  "r7\r",
-  "\td\t",
-  "\te mod 2\r\t",
-  "g1\r5\r",
-  "g3\r4\r",
-  backspace,
-  left,
-  right,
-  right,
-]
+// Perhaps a move, and then an addition, or else another edit or an undo. There are few numbers, so
+// that a name often comes back with another formula, and the rows all fit on the screen.
+fn drawn_step(edit rng: Rng, is_addition: Bool) -> Text {
+  move = one_of(edit rng, ["", "", "", left, right, right, "g1\r", "g3\r"])
+  if not is_addition and rng.below(9) == 0 { return move + "u" }
+  changes = Edit.all.filter(change => (change is :add_column | :add_claim) == is_addition)
+  number = [2, 3, 4, 7][rng.below(4)]
+  move + one_of(edit rng, changes[rng.below(changes.size)].spellings(number))
+}
 
 // With more claims than this, the list scrolls, and so hides some.
 const claims_in_view = 5
@@ -168,13 +135,12 @@ test "while it works, nothing stale is shown, additions hide nothing, and it end
   seed: u64,
 ) {
   var rng = random.new(seed)
-  text = "rows 5\ncolumn g = [0, 1, 2]\ncolumn f = sigma(1)\ncolumn s = f*g\nclaim g = f"
-  var slow = open_slow(Sheet.parse(text), (100, 20)), quick = open(Sheet.parse(text), (100, 20))
+  text = "rows 5\ncolumn g1 = [0, 1, 2]\ncolumn f1 = sigma(1)\ncolumn s = f1*g1\nclaim g1 = f1"
+  var slow = open_slow(Sheet.parse(text), (120, 20)), quick = open(Sheet.parse(text), (120, 20))
   var before = readings(slow.frame_after(""))
   for _ in 0..10 {
     is_addition = rng.below(3) == 0 and slow.state.sheet.claims.size < claims_in_view
-    choices = if is_addition { additions } else { other_edits }
-    keys = choices[rng.below(choices.size)]
+    keys = drawn_step(edit rng, is_addition)
     slow.is_slow = rng.below(8) > 0
     (shown, finished) = (slow.frame_after_edit(keys), quick.frame_after_edit(keys))
     now = readings(shown)
@@ -241,7 +207,7 @@ test "wherever numbers are entered, nothing changes but the terms of the selecte
     selected = screen.state.column
     rest = apart_from_terms(screen.state.sheet.value, selected)
     for _ in 0..10 {
-      keys = number_keys[rng.below(number_keys.size)]
+      keys = one_of(edit rng, number_keys)
       is_idle = keys == "\r" and screen.state.mode is :browsing
       before = replace(edit shown, screen.frame_after(keys).text())
       if is_idle { expect shown == before }
@@ -282,9 +248,9 @@ test "anywhere, a paste acts as its number does when it's typed, or else is only
     (_, _) = (pasting.frame_after(keys), typing.frame_after(keys))
     number =
       "{Integer.from_int(drawn.between(edit rng, -9, 9)).pow(drawn.between(edit rng, 1, 30))}"
-    (lead, trail) = (blanks[rng.below(blanks.size)], blanks[rng.below(blanks.size)])
+    (lead, trail) = (one_of(edit rng, blanks), one_of(edit rng, blanks))
     at = rng.below(number.size + 1)
-    spoiled = number[..at] + strays[rng.below(strays.size)] + number[at..]
+    spoiled = number[..at] + one_of(edit rng, strays) + number[at..]
 
     expect pasting.press(paste(lead + spoiled + trail)).last() == not_a_number
     expect pasting.press("\t" + paste(if at == 0 { spoiled } else { number })).last()
