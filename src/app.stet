@@ -20,7 +20,7 @@ pub table Question | title: Str    | hint: Str {
 pub data Prompt { question: Question, typed: Text }
 pub type Mode = browsing | asking(Prompt) | reading_help | reading_details | confirming_export
 
-// The view asks for an export, and main makes it.
+// The view asks for an export, and export_file.stet makes it.
 pub type ExportRequest = if_free | replacing
 pub type Pane = grid | claims
 pub type Notice = news(Text) | refusal(Text) | undone(action: Text)

@@ -8,9 +8,9 @@ import system
 import tasks
 import terminal
 import extra/term_ui as ui
-import ./app { App, ExportRequest }
+import ./app { App }
 import ./calculator
-import ./export
+import ./export_file { ExportFile }
 import ./sheet { Sheet }
 import ./sheet_file { SheetFile }
 import ./view
@@ -27,72 +27,28 @@ Options is cli.Cli { sheet as "SHEET" }
 // How long the program has to finish after a signal such as SIGTERM.
 const time_to_stop = 5s
 
-type State {
-  app: App,
-  file: SheetFile,
-  // The export's file as this run left it. While it stays so, it's replaced without asking.
-  last_export: io.Stat? = none,
-  // Why the last export that was tried couldn't be written, if it couldn't.
-  export_problem: Text? = none,
-}
+type State { app: App, sheet_file: SheetFile, export_file: ExportFile }
 
 // One pass of the interface. It does what the last key called for, and then runs the view. The view
 // has to come last, since a result that arrives in the background gets only one pass to be drawn.
-fn step(edit state: State, path: Path, export_path: Path) {
-  state.file.save_if_changed(path, state.app.sheet)
+fn step(edit state: State, path: Path) {
+  state.sheet_file.save_if_changed(path, state.app.sheet)
   outcome = calculator.outcome(state.app.sheet)
   if outcome is some(:finished(found)) { state.app.receive(found) }
   state.app.stop_reason = if outcome is some(:stopped(reason)) { reason } else { none }
-
-  if state.app.export_request.take() is some(request) {
-    export_table(edit state, request, path, export_path) catch e {
-      problem = match e {
-        io.Error(failure) => failure.unquoted()
-        tasks.StopReport(report) => "{export_path.display()}: {report.reason}"
-      }
-
-      state.app.refuse("can't export to {problem}")
-      state.export_problem = problem
-    }
-  }
-
-  view.title(path.display(), state.file.problem, state.export_problem)
+  state.export_file.answer_request(edit state.app)
+  view.title(path.display(), state.sheet_file.problem, state.export_file.problem)
   view.show(edit state.app)
 }
 
-fn export_table(edit state: State, request: ExportRequest, path: Path, export_path: Path) {
-  found =
-    state.app.current_results() else return state.app.refuse("the table hasn't been worked out yet")
-
-  // Only `is_within` works on a new sheet, whose file isn't there yet.
-  if io.is_same_file(path, export_path) or io.is_within(export_path, path) {
-    return state.app.refuse("the export would replace the sheet itself")
-  }
-
-  if request is :if_free and io.exists(export_path) and not is_our_export(state, export_path) {
-    state.app.mode = :confirming_export
-    return
-  }
-
-  // If memory ran out in the view's own task, the key would be undone, with no record of a failure.
-  tasks.isolated(() => io.save_with(export_path, add => export.write_csv(found.value, add)))
-  state.export_problem = none
-  state.last_export = io.stat(export_path)
-  state.app.notice = :news("Exported to {export_path.display()}")
-}
-
-fn is_our_export(state: State, export_path: Path) -> Bool {
-  state.last_export is not none and io.stat(export_path) == state.last_export
-}
-
 // Takes over the terminal, runs the view until it ends, and then puts the terminal back.
-fn run_on_screen(edit state: State, path: Path, export_path: Path) -> ui.Ending {
+fn run_on_screen(edit state: State, path: Path) -> ui.Ending {
   // With the mouse off, the terminal can select digits to copy.
   options = ui.Options { uses_mouse: false, redraw_on: calculator.changed }
   (ending, received) = terminal.full_screen(time_to_stop, screen => with ScreenIo = screen.io() {
     tasks.cancel_when(
       () => ui.run(edit state, options, (edit draft, edit provider) => {
-        with ui.View = edit provider { step(edit draft, path, export_path) }
+        with ui.View = edit provider { step(edit draft, path) }
       }),
       () => calculator.serve(),
     )
@@ -112,22 +68,27 @@ fn main() -> u8 {
   fresh = if options.empty { Sheet.empty() } else { Sheet.example() }
   (start, file) = sheet_file.load(path, fresh) catch mistake { return complain(mistake.message) }
 
-  var state = State { app: App.new(start), file }
-  ending = run_on_screen(edit state, path, export_path) catch e {
+  var state = State {
+    app: App.new(start),
+    sheet_file: file,
+    export_file: ExportFile.new(export_path, path),
+  }
+
+  ending = run_on_screen(edit state, path) catch e {
     return complain("can't use the terminal: {e}")
   }
 
-  state.file.save_at_exit(path, state.app.sheet)
+  state.sheet_file.save_at_exit(path, state.app.sheet)
   var code: u8 = match ending {
     :quit => 0
     :interrupted => 130  // as a shell reports Ctrl-C
   }
 
-  if state.file.problem is some(problem) {
+  if state.sheet_file.problem is some(problem) {
     Console.print(state.app.sheet.value.text().trim_end())
     code = complain("the sheet is printed above, since it couldn't be saved: {problem}")
   }
 
-  if state.export_problem is some(problem) { code = complain("can't export to {problem}") }
+  if state.export_file.problem is some(problem) { code = complain(export_file.complaint(problem)) }
   code
 }
