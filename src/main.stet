@@ -31,24 +31,24 @@ type State { app: App, sheet_file: SheetFile, export_file: ExportFile }
 
 // One pass of the interface. It does what the last key called for, and then runs the view. The view
 // has to come last, since a result that arrives in the background gets only one pass to be drawn.
-fn step(edit state: State, path: Path) {
-  state.sheet_file.save_if_changed(path, state.app.sheet)
+fn step(edit state: State) {
+  state.sheet_file.save_if_changed(state.app.sheet)
   outcome = calculator.outcome(state.app.sheet)
   if outcome is some(:finished(found)) { state.app.receive(found) }
   state.app.stop_reason = if outcome is some(:stopped(reason)) { reason } else { none }
   state.export_file.answer_request(edit state.app)
-  view.title(path.display(), state.sheet_file.problem, state.export_file.problem)
+  view.title(state.sheet_file.path.display(), state.sheet_file.problem, state.export_file.problem)
   view.show(edit state.app)
 }
 
 // Takes over the terminal, runs the view until it ends, and then puts the terminal back.
-fn run_on_screen(edit state: State, path: Path) -> ui.Ending {
+fn run_on_screen(edit state: State) -> ui.Ending {
   // With the mouse off, the terminal can select digits to copy.
   options = ui.Options { uses_mouse: false, redraw_on: calculator.changed }
   (ending, received) = terminal.full_screen(time_to_stop, screen => with ScreenIo = screen.io() {
     tasks.cancel_when(
       () => ui.run(edit state, options, (edit draft, edit provider) => {
-        with ui.View = edit provider { step(edit draft, path) }
+        with ui.View = edit provider { step(edit draft) }
       }),
       () => calculator.serve(),
     )
@@ -74,11 +74,9 @@ fn main() -> u8 {
     export_file: ExportFile.new(export_path, path),
   }
 
-  ending = run_on_screen(edit state, path) catch e {
-    return complain("can't use the terminal: {e}")
-  }
+  ending = run_on_screen(edit state) catch e { return complain("can't use the terminal: {e}") }
 
-  state.sheet_file.save_at_exit(path, state.app.sheet)
+  state.sheet_file.save_or_check(state.app.sheet)
   var code: u8 = match ending {
     :quit => 0
     :interrupted => 130  // as a shell reports Ctrl-C

@@ -4,6 +4,7 @@ import ./formula { Mistake }
 import ./sheet { Sheet }
 
 pub type SheetFile {
+  pub readonly path: Path,
   // What the file holds if nobody else has changed it, where none means that it's missing. A save
   // that failed may have replaced it or not, so there can be several.
   expected: List<List<u8>?>,
@@ -18,7 +19,7 @@ pub type SheetFile {
 pub fn load(path: Path, take fresh: Sheet) -> (Sheet, SheetFile) {
   bytes = io.read(path) catch e {
     if e.reason is not :missing { fail Mistake { message: e.unquoted() } }
-    return (fresh, SheetFile { expected: [none], latest: Frozen.of(fresh) })
+    return (fresh, SheetFile { path, expected: [none], latest: Frozen.of(fresh) })
   }
 
   text = bytes.utf8() else fail Mistake { message: "{path.display()}: it isn't UTF-8 text" }
@@ -26,42 +27,43 @@ pub fn load(path: Path, take fresh: Sheet) -> (Sheet, SheetFile) {
     fail Mistake { message: "{path.display()}: {mistake.message}" }
   }
 
-  (loaded, SheetFile { expected: [bytes], latest: Frozen.of(loaded) })
+  (loaded, SheetFile { path, expected: [bytes], latest: Frozen.of(loaded) })
 }
 
 // Tries once for each new version of the sheet.
-pub fn SheetFile.save_if_changed(edit self, path: Path, current: Frozen<Sheet>) {
-  if current.value != @latest.value { @save(path, current) }
+pub fn SheetFile.save_if_changed(edit self, current: Frozen<Sheet>) {
+  if current.value != @latest.value { @save(current) }
 }
 
-// Also tries again if the last save failed. If that one worked, this checks that it's still there.
-pub fn SheetFile.save_at_exit(edit self, path: Path, current: Frozen<Sheet>) {
+// For the end of a run. It saves a sheet that has changed, or whose last save failed. If instead
+// this run's last save worked, it checks that the file still has that sheet.
+pub fn SheetFile.save_or_check(edit self, current: Frozen<Sheet>) {
   if current.value != @latest.value or @problem is not none {
-    @save(path, current)
+    @save(current)
   } else if @has_saved {
-    @check_file(path) catch e { @problem = describe(path, e) }
+    @check_file() catch e { @problem = @describe(e) }
   }
 }
 
 // This only reads, so that a full disk or a read-only folder doesn't fail it.
-fn SheetFile.check_file(self, path: Path) {
-  stat = io.stat(path) else fail io.error(path, :missing)
+fn SheetFile.check_file(self) {
+  stat = io.stat(@path) else fail io.error(@path, :missing)
 
   // Reading a pipe that has taken the file's place would never end.
-  if stat.kind is not :file or not @is_ours(io.read(path)) { fail io.error(path, :changed) }
+  if stat.kind is not :file or not @is_ours(io.read(@path)) { fail io.error(@path, :changed) }
 }
 
 fn SheetFile.is_ours(self, found: [u8]?) -> Bool { @expected.any(ours => ours == found) }
 
-fn SheetFile.save(edit self, path: Path, current: Frozen<Sheet>) {
+fn SheetFile.save(edit self, current: Frozen<Sheet>) {
   bytes = current.value.text().into_bytes()
   @latest = current
-  io.update(path, wait: 2s, found => {
-    if not @is_ours(found) { fail io.error(path, :changed) }
+  io.update(@path, wait: 2s, found => {
+    if not @is_ours(found) { fail io.error(@path, :changed) }
     bytes
   }) catch e {
     @expected.push(bytes)
-    @problem = describe(path, e)
+    @problem = @describe(e)
     return
   }
 
@@ -70,6 +72,10 @@ fn SheetFile.save(edit self, path: Path, current: Frozen<Sheet>) {
   @problem = none
 }
 
-fn describe(path: Path, e: io.Error) -> Text {
-  if e.reason is :changed { "{path.display()} was changed by something else" } else { e.unquoted() }
+fn SheetFile.describe(self, e: io.Error) -> Text {
+  if e.reason is :changed {
+    "{@path.display()} was changed by something else"
+  } else {
+    e.unquoted()
+  }
 }
