@@ -38,9 +38,9 @@ fn definitions(found: Results) -> Text {
 fn verdicts(found: Results) -> Text {
   var out = writer()
   out.write_row(["claim", "verdict", "checked through", "first failure", "counterexample"])
-  for index, verdict in found.verdicts {
+  for index, finding in found.findings {
     line = found.sheet.claims[index].line()
-    match verdict {
+    match finding.verdict {
       :unchecked => out.write_row([line, "not checked", "", "", ""])
       :holds(through) => out.write_row([line, "holds so far", "{through}", "", ""])
       :refuted(position, counterexample) => {

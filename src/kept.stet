@@ -2,7 +2,7 @@
 // what the sheet's own results are sure to repeat, and so all of them once they've come.
 import ./checks { Verdict }
 import ./formula { Formula }
-import ./results { Expansion, Results }
+import ./results { Expansion, Finding, Results }
 import ./sheet { Claim, Column, Sheet }
 
 // A column of the earlier results, and how much of it is right for the sheet as it is now.
@@ -26,8 +26,6 @@ fn KeptColumn.has_every_figure(self) -> Bool {
   @extent is not :first_rows(count) or count >= @expansion.known()
 }
 
-pub data Finding { verdict: Verdict, description: Text }
-
 // These are in the sheet's order, and none where there's nothing to show.
 pub type Kept {
   pub readonly columns: List<KeptColumn?>,
@@ -43,11 +41,7 @@ spec fn is_own_column(expansion: Expansion, name: Str, earlier: Frozen<Results>?
 
 spec fn is_own_finding(finding: Finding, listed: Claim, earlier: Frozen<Results>?) -> Bool {
   before = earlier else return false
-  any at, other in before.sheet.claims {
-    other == listed
-      and before.verdicts[at] == finding.verdict
-      and before.descriptions[at] == finding.description
-  }
+  any at, other in before.sheet.claims { other == listed and before.findings[at] == finding }
 }
 
 pub fn Kept.of(current: Sheet, earlier: Frozen<Results>?) -> Kept {
@@ -178,13 +172,15 @@ fn kept_finding(
 
   before = try earlier
   position = try before.sheet.claims.find(listed)
-  verdict = before.verdicts[position]
+  finding = before.findings[position]
   for name in listed.subjects() {
     subject = try columns.get(name)
-    if subject.extent is :first_rows(count) and not is_settled_by(verdict, count) { return none }
+    if subject.extent is :first_rows(count) and not is_settled_by(finding.verdict, count) {
+      return none
+    }
   }
 
-  Finding { verdict, description: before.descriptions[position] }
+  finding
 }
 
 // Whether that many rows decide the verdict, whatever follows them.

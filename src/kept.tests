@@ -39,10 +39,7 @@ fn expect_nothing_stale(kept: Kept, current: Sheet) {
   }
 
   for index, finding in kept.findings {
-    if finding is some(shown) {
-      expect shown.verdict == afresh.verdicts[index]
-      expect shown.description == afresh.descriptions[index]
-    }
+    if finding is some(shown) { expect shown == afresh.findings[index] }
   }
 }
 

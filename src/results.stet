@@ -15,17 +15,15 @@ pub type Expansion {
   claim every n, term in @terms.value { @decimals.value[n] == signed_decimal(term.value()) }
   claim @problem is none or @terms.value.size == 0
 
+// A verdict with its words, which may quote huge numbers, and so are written only once.
+pub data Finding { verdict: Verdict, description: Text }
+
 // It keeps its sheet, so that figures can't be shown under another sheet's headings.
 pub type Results {
   pub readonly sheet: Sheet,
   pub readonly columns: List<Expansion>,
-  pub readonly verdicts: List<Verdict>,
-  // Each verdict in words, for the same reason as `decimals`.
-  pub readonly descriptions: List<Text>,
-}
-  where columns.size == sheet.columns.size
-    and verdicts.size == sheet.claims.size
-    and descriptions.size == verdicts.size
+  pub readonly findings: List<Finding>,
+} where columns.size == sheet.columns.size and findings.size == sheet.claims.size
 
 // Columns that can't have changed since `earlier` are taken from it, so that typing a guess doesn't
 // wait for the other columns.
@@ -44,15 +42,10 @@ pub fn Results.of(current: Sheet, earlier: Frozen<Results>? = none) -> Results {
     }
   }
 
-  verdicts = current.claims.map(each_claim => verdict(each_claim, done))
   Results {
     sheet: current,
     columns: current.columns.map(column => named(done, column.name)),
-    verdicts,
-    descriptions: List.filled_by(
-      verdicts.size,
-      i => description(current.claims[i], verdicts[i], done),
-    ),
+    findings: current.claims.map(each_claim => finding(each_claim, done)),
   }
 }
 
@@ -76,6 +69,11 @@ fn expansion(column: Column, rows: Size, done: Map<Text, Expansion>) -> Expansio
 
 fn undefined(problem: Str) -> Expansion {
   Expansion { terms: Frozen.of([]), decimals: Frozen.of([]), problem }
+}
+
+fn finding(checked: Claim, done: Map<Text, Expansion>) -> Finding {
+  outcome = verdict(checked, done)
+  Finding { verdict: outcome, description: description(checked, outcome, done) }
 }
 
 fn verdict(checked: Claim, done: Map<Text, Expansion>) -> Verdict {

@@ -4,8 +4,10 @@ import ./formula
 
 fn results(lines: [Text]) -> Results { Results.of(Sheet.parse(lines.join("\n"))) }
 
+fn descriptions(found: Results) -> List<Text> { found.findings.map(listed => listed.description) }
+
 test "the example's theorems survive, and its guess doesn't" {
-  expect Results.of(Sheet.example()).descriptions == [
+  expect descriptions(Results.of(Sheet.example())) == [
     "holds through q^99, not checked further",
     "holds through q^99, not checked further",
     "holds through q^99, not checked further",
@@ -23,7 +25,7 @@ test "Ramanujan's congruence is checked only as far as the partitions are known"
   ])
   expect found.columns[0].summary() == "known through q^19"
   expect found.columns[0].digits(19) == "169229875" and found.columns[0].digits(20) is none
-  expect found.descriptions == [
+  expect descriptions(found) == [
     "holds through q^19, not checked further",
     "fails first at q^0: 5 and 0 leave 5 and 0 mod 25",
   ]
@@ -44,14 +46,14 @@ test "an undefined column says why, and leaves the columns that use it undefined
     "undefined: it uses pole, which is undefined",
     "no terms are known",
   ]
-  expect found.descriptions
+  expect descriptions(found)
     == ["not checked: one is undefined", "not checked: too few terms are known"]
 }
 
 test "a claim about an undefined column doesn't blame too few terms" {
   mistyped = Column.parse("E4 = 1 + 241*sigma(3)")
   found = Results.of(Sheet.example().after(:replace_column(0, mistyped)))
-  expect found.descriptions[1] == "not checked: F is undefined"
+  expect found.findings[1].description == "not checked: F is undefined"
 }
 
 type Name = a | b | c
@@ -130,7 +132,7 @@ test "a saved sheet with columns named hecke and weight means what it did" {
 
 fn eigenform_verdict(source: Str, space: Str, rows: Int = 100) -> Text {
   found = example_with(["rows {rows}", "column f = {source}", "claim f is an eigenform of {space}"])
-  found.descriptions[found.descriptions.size - 1]
+  found.findings[found.findings.size - 1].description
 }
 
 const holds = "holds through q^99, not checked further"
@@ -191,12 +193,12 @@ test "an eigenform claim agrees with the operators' columns, and with any multip
     }
   }
 
-  match found.verdicts[0] {
+  match found.findings[0].verdict {
     :unchecked | :holds(_) =>
-      expect differences.is_empty() and found.verdicts[1] == found.verdicts[0]
+      expect differences.is_empty() and found.findings[1].verdict == found.findings[0].verdict
     :refuted(at, _) => {
       expect at == if a[1].is_zero() { 1 } else { differences.min() }
-      expect found.verdicts[1] is :refuted(same, _) and same == at
+      expect found.findings[1].verdict is :refuted(same, _) and same == at
     }
   }
 }
