@@ -90,41 +90,69 @@ fn kept_column(
   position = try before.sheet.columns.find_where(other => other.name == column.name)
   expansion = before.columns[position]
   previous = before.sheet.columns[position].formula
-  var count = min(rows, before.sheet.rows)
-  if previous != column.formula {
-    same_terms = try terms_in_common(previous, column.formula)
-    return KeptColumn { expansion, extent: :first_rows(min(count, same_terms)) }
+  row_counts = RowCounts { before: before.sheet.rows, now: rows }
+  extent = if previous == column.formula {
+    unedited_extent(column.formula, expansion, others, row_counts)
+  } else {
+    edited_extent(previous, column.formula, row_counts)
   }
 
-  var inputs = List<KeptColumn>()
-  for name in column.formula.inputs() { inputs.push(try others.get(name)) }
-  if rows == before.sheet.rows and inputs.all(input => input.extent is :whole) {
-    return KeptColumn { expansion, extent: :whole }
-  }
-
-  match reach(column.formula) {
-    :earlier_rows => for input in inputs {
-      if input.extent is :first_rows(sure) { count = min(count, sure) }
-    }
-    // More terms never change a figure, but they may fill a blank, and fewer may leave one.
-    :later_rows if rows >= before.sheet.rows and inputs.all(input => input.has_every_figure()) =>
-      count = expansion.known()
-    :later_rows | :every_row => return none
-  }
-
-  // A column is blank from its first blank on.
-  KeptColumn {
-    expansion,
-    extent: if expansion.known() < count { :whole } else { :first_rows(count) },
-  }
+  KeptColumn { expansion, extent: try extent }
 }
 
-// How many terms two guesses share before they differ, or none unless both are guesses.
-fn terms_in_common(left: Formula, right: Formula) -> Size? {
-  (:guess(a), :guess(b)) = (left, right) else return none
-  var count = 0
-  while count < min(a.size, b.size) and a[count] == b[count] { count += 1 }
-  count
+// How many rows the earlier table had, and how many the sheet has now.
+type RowCounts { before: Size, now: Size }
+
+fn RowCounts.in_both(self) -> Size { min(@before, @now) }
+
+// An edited guess keeps the terms above the first that changed. Any other new formula keeps
+// nothing.
+fn edited_extent(previous: Formula, edited: Formula, rows: RowCounts) -> Extent? {
+  (:guess(a), :guess(b)) = (previous, edited) else return none
+  var same_terms = 0
+  while same_terms < min(a.size, b.size) and a[same_terms] == b[same_terms] { same_terms += 1 }
+  :first_rows(min(same_terms, rows.in_both()))
+}
+
+// A column with the same formula is whole, unless the rows or the columns that it uses have
+// changed.
+fn unedited_extent(
+  source: Formula,
+  expansion: Expansion,
+  others: Map<Text, KeptColumn>,
+  rows: RowCounts,
+) -> Extent? {
+  var inputs = List<KeptColumn>()
+  for name in source.inputs() { inputs.push(try others.get(name)) }
+  if rows.now == rows.before and inputs.all(input => input.extent is :whole) { return :whole }
+
+  // A column is blank from its first blank on, so if that blank is sure to stay, everything is.
+  sure = try sure_rows(source, expansion, inputs, rows)
+  if expansion.known() < sure { :whole } else { :first_rows(sure) }
+}
+
+// How many of a column's first rows a change to the rows or to its inputs can't have altered.
+// Returns none if it may have altered any of them.
+fn sure_rows(
+  source: Formula,
+  expansion: Expansion,
+  inputs: [KeptColumn],
+  rows: RowCounts,
+) -> Size? {
+  match reach(source) {
+    :earlier_rows => {
+      var fewest = rows.in_both()
+      for input in inputs {
+        if input.extent is :first_rows(count) { fewest = min(fewest, count) }
+      }
+
+      fewest
+    }
+    // More terms never change a figure, but they may fill a blank, and fewer may leave one.
+    :later_rows if rows.now >= rows.before and inputs.all(input => input.has_every_figure()) =>
+      expansion.known()
+    :later_rows | :every_row => none
+  }
 }
 
 // Which rows can affect a formula's cell, from the fewest to the most. A quotient depends on every
