@@ -45,7 +45,7 @@ pub type App {
   pub pane: Pane = :grid,
   pub mode: Mode = :browsing,
   pub export_request: ExportRequest? = none,
-  // It's shown until the next key, other than an Enter in the table with no line open.
+  // It's shown until `controls.clear_notice_on_input` clears it.
   pub notice: Notice? = none,
 }
   claim identical(@kept.value, Kept.of(@sheet.value, @latest))

@@ -1,10 +1,11 @@
-// What the screen shows, and what each key does.
+// What the screen shows. The open line and the dialogs take their own keys, and controls.stet has
+// the rest.
 import extra/term_ui as ui
 import extra/tui { Run, Style }
 import ./app { App }
+import ./controls
 import ./grid
 
-const page_rows = 10
 const max_claim_lines = 5
 const max_claim_width = 36  // At 80 columns, this leaves room for a verdict that holds.
 const help_text: Str = embed "help.txt"
@@ -24,38 +25,30 @@ pub fn title(file_name: Str, save_problem: Text?, export_problem: Text?) {
 
 // This runs again after every key or timer, so change the state only inside a handler.
 pub fn show(edit state: App) {
-  ui.intercept_keys(event => {
-    // Someone who is copying terms presses Enter after a refused one too, and has to see why.
-    is_idle_enter = event is :key(:enter, _) and state.mode is :browsing and state.pane is :grid
-    if not is_idle_enter { state.notice = none }
-    false
-  })
+  controls.clear_notice_on_input(edit state)
+  panes(state)
+  if state.mode is :asking(_) { return prompt(edit state) }
+  footer(state, controls.hint(state.pane))
+  controls.handle_keys(edit state)
+  dialog(edit state)
+}
 
+fn panes(state: App) {
   ui.canvas((edit frame) => grid.draw(edit frame, state))
   ui.separator()
   selection(state)
   ui.separator()
   claim_list(state)
   ui.separator()
-  if state.mode is :asking(_) { return prompt(edit state) }
-  match state.pane {
-    :grid => {
-      footer(
-        state,
-        "a add  e edit  m multiplicative  c compare  Tab claims  x export  ? help  q quit",
-      )
-      table_keys(edit state)
-    }
-    :claims => {
-      footer(state, "Enter go there  a add  e edit  d delete  Tab table  x export  ? help  q quit")
-      claim_keys(edit state)
-    }
-  }
+}
 
-  sheet_keys(edit state)
-  if state.mode is :reading_help { page(edit state, "Help", help_text.trim()) }
-  if state.mode is :reading_details { page(edit state, "In full", details(state)) }
-  if state.mode is :confirming_export { export_question(edit state) }
+fn dialog(edit state: App) {
+  match state.mode {
+    :reading_help => page(edit state, "Help", help_text.trim())
+    :reading_details => page(edit state, "In full", details(state))
+    :confirming_export => export_question(edit state)
+    :browsing | :asking(_) => {}
+  }
 }
 
 fn export_question(edit state: App) {
@@ -177,52 +170,4 @@ fn claim_list(state: App) {
   if count < claims.size {
     ui.label("  claims {first + 1} to {first + count} of {claims.size}", style: muted)
   }
-}
-
-fn table_keys(edit state: App) {
-  (row, column) = (state.row, state.column)
-  if ui.is_pressed(:up) { state.move_to(row - 1, column) }
-  if ui.is_pressed(:down) { state.move_to(row + 1, column) }
-  if ui.is_pressed(:left) { state.move_to(row, column - 1) }
-  if ui.is_pressed(:right) { state.move_to(row, column + 1) }
-  if ui.is_pressed(:page_up) { state.move_to(row - page_rows, column) }
-  if ui.is_pressed(:page_down) { state.move_to(row + page_rows, column) }
-  if ui.is_pressed(:home) { state.move_to(0, column) }
-  if ui.is_pressed(:end) { state.move_to(state.sheet.rows - 1, column) }
-  if ui.is_pressed(:char('e')) { state.edit_column() }
-  if ui.is_pressed(:char('d')) { state.delete_column() }
-  if ui.is_pressed(:char('a')) { state.ask(:new_column) }
-  if ui.is_pressed(:tab) { state.pane = :claims }
-  if ui.is_pressed(:backspace) or ui.is_pressed(:delete) { state.erase_last_term() }
-  for first in "-0123456789".chars {
-    if ui.is_pressed(:char(first)) { state.start_coefficient("{first}") }
-  }
-}
-
-fn claim_keys(edit state: App) {
-  if ui.is_pressed(:up) { state.select_claim(state.claim_index - 1) }
-  if ui.is_pressed(:down) { state.select_claim(state.claim_index + 1) }
-  if ui.is_pressed(:enter) { state.visit_claim() }
-  if ui.is_pressed(:char('e')) { state.edit_claim() }
-  if ui.is_pressed(:char('d')) { state.delete_claim() }
-  if ui.is_pressed(:char('a')) { state.ask(:new_claim) }
-  if ui.is_pressed(:tab) or ui.is_pressed(:escape) { state.pane = :grid }
-}
-
-fn sheet_keys(edit state: App) {
-  if ui.is_pressed(:char('m')) { state.claim_multiplicative() }
-  if ui.is_pressed(:char('c')) { state.start_comparison() }
-  if ui.is_pressed(:char('h')) { state.start_eigenform_claim() }
-  if ui.is_pressed(:char('r')) { state.ask(:rows) }
-  if ui.is_pressed(:char('g')) { state.ask(:go_to) }
-  if ui.is_pressed(:char('u')) { state.undo() }
-  if ui.is_pressed(:char('x')) { state.export_request = :if_free }
-  if ui.is_pressed(:char('v')) { state.mode = :reading_details }
-  if ui.is_pressed(:char('?')) { state.mode = :reading_help }
-  if ui.is_pressed(:char('q')) { ui.quit() }
-  ui.on_event(event => {
-    :paste(text) = event else return false
-    state.paste(text)
-    true
-  })
 }
