@@ -23,7 +23,9 @@ pub type Mode = browsing | asking(Prompt) | reading_help | reading_details | con
 // The view asks for an export, and export_file.stet makes it.
 pub type ExportRequest = if_free | replacing
 pub type Pane = grid | claims
-pub type Notice = news(Text) | refusal(Text) | undone(action: Text)
+
+// A message at the bottom. `one_line_news` is cut to one line, and the others wrap.
+pub type Notice = news(Text) | one_line_news(Text) | refusal(Text)
 
 // A change that can be undone. `action` says what it was, as in "adding the column f".
 pub data PastChange { before: Frozen<Sheet>, action: Text }
@@ -275,7 +277,7 @@ fn App.apply(edit self, take change: Change, action: Str) {
 pub fn App.undo(edit self) {
   last = @past.pop() else return @refuse("there's nothing to undo")
   @switch_to(last.before)
-  @notice = :undone(last.action)
+  @notice = :one_line_news("Undid {last.action}.")
 }
 
 fn App.switch_to(edit self, take next: Frozen<Sheet>) {

@@ -68,23 +68,31 @@ fn page(edit state: App, title: Str, content: Str) {
   })
 }
 
-// The selected claim or cell, with nothing cut short.
+// The selected claim or cell, with nothing cut short. Whenever there's nothing to show and the work
+// is unfinished, it says how the work stands, even on an empty sheet. Once the work is done, every
+// claim and cell has its details, so only an empty pane has none.
 fn details(state: App) -> Text {
-  if state.pane is :claims {
-    selected = state.selected_claim() else return once_done(state, "There are no claims.")
-    finding = state.kept.findings[state.claim_index] else return progress(state)
-    return "{selected.line()}\n\n{finding.description}"
+  (found, if_empty): (Text?, Str) = match state.pane {
+    :grid => (cell_details(state), "There are no columns.")
+    :claims => (claim_details(state), "There are no claims.")
   }
 
-  column = state.selected_column() else return once_done(state, "There are no columns.")
-  kept = state.kept.columns[state.column] else return progress(state)
-  cell = kept.cell(state.row) else return progress(state)
+  if found is some(text) { return text }
+  if state.current_results() is none { progress(state) } else { if_empty }
+}
+
+fn cell_details(state: App) -> Text? {
+  column = try state.selected_column()
+  kept = try state.kept.columns[state.column]
+  cell = try kept.cell(state.row)
   words = if cell is :figure(digits) { digits } else { "blank" }
   "{column.line()}\n{kept.summary() else progress(state)}\n\nq^{state.row}: {words}"
 }
 
-fn once_done(state: App, text: Str) -> Text {
-  if state.current_results() is none { progress(state) } else { text }
+fn claim_details(state: App) -> Text? {
+  selected = try state.selected_claim()
+  finding = try state.kept.findings[state.claim_index]
+  "{selected.line()}\n\n{finding.description}"
 }
 
 fn prompt(edit state: App) {
@@ -104,7 +112,7 @@ fn prompt(edit state: App) {
 fn footer(state: App, hint: Str) {
   match state.notice {
     some(:news(message)) => ui.text(message, style: Style { color: :green })
-    some(:undone(action)) => ui.label("Undid {action}.", style: Style { color: :green })
+    some(:one_line_news(message)) => ui.label(message, style: Style { color: :green })
     some(:refusal(reason)) =>
       ui.text("Not done: {reason}", style: Style { color: :red, bold: true })
     none => ui.label(hint, style: muted)
