@@ -4,7 +4,7 @@ import unicode
 import ./formula { Mistake }
 import ./kept { Kept }
 import ./results { Results }
-import ./sheet { Change, Claim, Column, Sheet }
+import ./sheet { Change, Claim, Column, Rows, Sheet }
 
 // What the line that's being typed is for.
 pub table Question | title: Str    | hint: Str {
@@ -103,41 +103,45 @@ pub fn App.submit(edit self) {
 
 fn App.answer(edit self, question: Question, typed: Str) {
   match question {
-    :new_column => {
-      (at, added) = (min(@column + 1, @sheet.columns.size), Column.parse(typed))
-      @apply(:insert_column(at, added), "adding the column {added.name}")
-      @move_to(@row, at)
-      @pane = :grid
-    }
-    :edit_column => {
-      (name, edited) = (@sheet.columns[@column].name, Column.parse(typed))
-      renaming = if edited.name == name { "" } else { " and renaming it {edited.name}" }
-      @apply(:replace_column(@column, edited), "editing the column {name}{renaming}")
-    }
+    :new_column => @add_column(Column.parse(typed))
+    :edit_column => @replace_column(Column.parse(typed))
     :coefficient => @set_coefficient(typed)
     :new_claim => @add_claim(Claim.parse(typed))
-    :edit_claim => {
-      (line, edited) = (@sheet.claims[@claim_index].line(), Claim.parse(typed))
-      action = "changing the claim \"{line}\" to \"{edited.line()}\""
-      @apply(:replace_claim(@claim_index, edited), action)
-    }
-    :rows => {
-      rows = sheet.parse_rows(typed)
-      @apply(:set_rows(rows), "changing the rows from {@sheet.rows} to {rows}")
-    }
-    :go_to => {
-      if typed.trim().to_int() is not some(row) or not 0 <= row < @sheet.rows {
-        fail Mistake { message: "the powers go from 0 to {@sheet.rows - 1}" }
-      }
-
-      @move_to(row, @column)
-      @pane = :grid
-    }
+    :edit_claim => @replace_claim(Claim.parse(typed))
+    :rows => @set_rows(sheet.parse_rows(typed))
+    :go_to => @go_to(typed)
   }
 }
 
-pub fn App.edit_column(edit self) {
+fn App.go_to(edit self, typed: Str) {
+  if typed.trim().to_int() is not some(row) or not 0 <= row < @sheet.rows {
+    fail Mistake { message: "the powers go from 0 to {@sheet.rows - 1}" }
+  }
+
+  @move_to(row, @column)
+  @pane = :grid
+}
+
+fn App.set_rows(edit self, rows: Rows) {
+  @apply(:set_rows(rows), "changing the rows from {@sheet.rows} to {rows}")
+}
+
+// It goes after the selected column, and is selected in turn.
+fn App.add_column(edit self, added: Column) {
+  at = min(@column + 1, @sheet.columns.size)
+  @apply(:insert_column(at, added), "adding the column {added.name}")
+  @move_to(@row, at)
+  @pane = :grid
+}
+
+pub fn App.start_column_edit(edit self) {
   if @selected_column() is some(column) { @ask(:edit_column, column.line()) }
+}
+
+fn App.replace_column(edit self, edited: Column) {
+  name = @sheet.columns[@column].name
+  renaming = if edited.name == name { "" } else { " and renaming it {edited.name}" }
+  @apply(:replace_column(@column, edited), "editing the column {name}{renaming}")
 }
 
 pub fn App.delete_column(edit self) {
@@ -238,8 +242,14 @@ pub fn App.start_eigenform_claim(edit self) {
   }
 }
 
-pub fn App.edit_claim(edit self) {
+pub fn App.start_claim_edit(edit self) {
   if @selected_claim() is some(selected) { @ask(:edit_claim, selected.line()) }
+}
+
+fn App.replace_claim(edit self, edited: Claim) {
+  line = @sheet.claims[@claim_index].line()
+  action = "changing the claim \"{line}\" to \"{edited.line()}\""
+  @apply(:replace_claim(@claim_index, edited), action)
 }
 
 pub fn App.delete_claim(edit self) {

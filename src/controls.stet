@@ -39,7 +39,7 @@ fn table_keys(edit state: App) {
   if ui.is_pressed(:page_down) { state.move_to(row + page_rows, column) }
   if ui.is_pressed(:home) { state.move_to(0, column) }
   if ui.is_pressed(:end) { state.move_to(state.sheet.rows - 1, column) }
-  if ui.is_pressed(:char('e')) { state.edit_column() }
+  if ui.is_pressed(:char('e')) { state.start_column_edit() }
   if ui.is_pressed(:char('d')) { state.delete_column() }
   if ui.is_pressed(:char('a')) { state.ask(:new_column) }
   if ui.is_pressed(:tab) { state.pane = :claims }
@@ -53,7 +53,7 @@ fn claim_keys(edit state: App) {
   if ui.is_pressed(:up) { state.select_claim(state.claim_index - 1) }
   if ui.is_pressed(:down) { state.select_claim(state.claim_index + 1) }
   if ui.is_pressed(:enter) { state.visit_claim() }
-  if ui.is_pressed(:char('e')) { state.edit_claim() }
+  if ui.is_pressed(:char('e')) { state.start_claim_edit() }
   if ui.is_pressed(:char('d')) { state.delete_claim() }
   if ui.is_pressed(:char('a')) { state.ask(:new_claim) }
   if ui.is_pressed(:tab) or ui.is_pressed(:escape) { state.pane = :grid }
