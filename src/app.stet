@@ -1,8 +1,9 @@
 // The state of the interface, and what the user can do to it. There are no ports here.
 import big { Integer }
 import unicode
-import ./formula { Mistake }
+import ./formula
 import ./kept { Kept }
+import ./mistake { Mistake }
 import ./results { Results }
 import ./sheet { Change, Claim, Column, Rows, Sheet }
 

@@ -4,6 +4,7 @@ import scan { Scanner }
 import system
 import ./character { Character }
 import ./hecke { Index, Level, Space, Weight }
+import ./mistake { Mistake }
 import ./series { Progression, Step }
 import ./sources { Sign }
 
@@ -29,9 +30,6 @@ pub table Operator | symbol: Str {
   multiply         | "*"
   divide           | "/"
 }
-
-// Why something that was typed is refused, in words for the person who typed it.
-pub data Mistake { message: Text }
 
 const max_hecke_index = 1_000_000
 const digits = ascii_set("0123456789")

@@ -1,6 +1,6 @@
 import random { Rng }
 import ./drawn
-import ./formula
+import ./mistake { Mistake }
 import ./sheet { Change }
 
 // An edit of any kind, which the sheet may refuse.
@@ -48,7 +48,7 @@ test "after any edits, what's kept is what the finished work gives" (seed: u64) 
   var current = Sheet.parse(drawn.sheet(edit rng).text())
   finished = Frozen.of(Results.of(current))
   for _ in 0..4 {
-    current = current.after(drawn_change(edit rng, current)) catch formula.Mistake(_) { continue }
+    current = current.after(drawn_change(edit rng, current)) catch Mistake(_) { continue }
     expect_nothing_stale(Kept.of(current, finished), current)
   }
 }

@@ -1,6 +1,6 @@
 import random
 import ./drawn
-import ./formula
+import ./mistake { Mistake }
 
 fn results(lines: [Text]) -> Results { Results.of(Sheet.parse(lines.join("\n"))) }
 
@@ -88,7 +88,7 @@ test "reusing earlier results gives what starting afresh does" (steps: List<(Edi
   var latest = Results.of(current)
   for (step, is_skipped) in steps {
     change = change_for(current, step) else continue
-    current = current.after(change) catch formula.Mistake(_) { continue }
+    current = current.after(change) catch Mistake(_) { continue }
     expect Sheet.parse(current.text()) == current
 
     // Several edits may be made before the sheet is worked out again.

@@ -1,8 +1,9 @@
 // What the user has typed: the columns, the claims about them and the number of rows.
 import big { Integer }
 import ./checks { Modulus }
-import ./formula { Formula, Mistake }
+import ./formula { Formula }
 import ./hecke { Space }
+import ./mistake { Mistake }
 
 pub type Rows = Size where it >= 1
 

@@ -1,6 +1,6 @@
 // Loads a sheet, and saves it without overwriting what someone else has saved meanwhile.
 import io
-import ./formula { Mistake }
+import ./mistake { Mistake }
 import ./sheet { Sheet }
 
 pub type SheetFile {
