@@ -82,20 +82,21 @@ pub fn parse_integer(text: Str) -> Integer? { Integer.parse_decimal(text, system
 fn sum(edit input: Scanner) -> Formula {
   max_depth 200  // Deeper brackets could overflow the stack.
 
-  first = product(edit input)
-  var rest = List<(Operator, Formula)>()
-  while eat_operator(edit input, [:add, :subtract]) is some(operator) {
-    rest.push((operator, product(edit input)))
-  }
-
-  if rest.is_empty() { first } else { :chain(first, rest) }
+  chain(edit input, [:add, :subtract], product)
 }
 
-fn product(edit input: Scanner) -> Formula {
-  first = factor(edit input)
+fn product(edit input: Scanner) -> Formula { chain(edit input, [:multiply, :divide], factor) }
+
+// One or more operands, with any of the operators between them.
+fn chain<E>(
+  edit input: Scanner,
+  operators: [Operator],
+  operand: fn(edit Scanner) -> Formula fails E,
+) -> Formula {
+  first = operand(edit input)
   var rest = List<(Operator, Formula)>()
-  while eat_operator(edit input, [:multiply, :divide]) is some(operator) {
-    rest.push((operator, factor(edit input)))
+  while eat_operator(edit input, operators) is some(operator) {
+    rest.push((operator, operand(edit input)))
   }
 
   if rest.is_empty() { first } else { :chain(first, rest) }
@@ -194,13 +195,7 @@ fn is_hecke_operator(input: Scanner) -> Bool {
 // hecke(2, f, weight 12)
 fn rest_of_hecke(edit input: Scanner) -> Formula {
   skip(edit input, "(")
-  if parse_integer(input.eat_word(digits))?.to_int() is not some(m)
-      or not 1 <= m <= max_hecke_index {
-    fail Mistake {
-      message: "hecke's m is a whole number from 1 to {max_hecke_index.with_commas()}",
-    }
-  }
-
+  m = hecke_index(edit input)
   skip(edit input, ",")
   inner = sum(edit input)
   if not input.eat_token(",") {
@@ -241,15 +236,18 @@ fn eat_clause(edit input: Scanner, keyword: Str) -> Bool {
   false
 }
 
+fn hecke_index(edit input: Scanner) -> Index {
+  if eat_natural(edit input)?.to_int() is some(m) and 1 <= m <= max_hecke_index { return m }
+  fail Mistake { message: "hecke's m is a whole number from 1 to {max_hecke_index.with_commas()}" }
+}
+
 fn weight(edit input: Scanner) -> Weight {
-  number = parse_integer(input.eat_word(digits))
-  if number?.to_int() is some(value) and Weight.of(value) is some(k) { return k }
+  if eat_natural(edit input)?.to_int() is some(value) and Weight.of(value) is some(k) { return k }
   fail Mistake { message: "a weight is a whole number from 1 to 2^56" }
 }
 
 fn level(edit input: Scanner) -> Level {
-  number = parse_integer(input.eat_word(digits))
-  if number is some(value) and Level.of(value) is some(positive_value) { return positive_value }
+  if eat_natural(edit input) is some(value) and Level.of(value) is some(valid) { return valid }
   fail Mistake { message: "a level is a whole number, 1 or more" }
 }
 
@@ -325,8 +323,11 @@ fn small(edit input: Scanner) -> Size {
 }
 
 fn natural(edit input: Scanner) -> Integer {
-  parse_integer(input.eat_word(digits)) else fail expected(input, "a whole number")
+  eat_natural(edit input) else fail expected(input, "a whole number")
 }
+
+// Reads a run of digits, or returns none if there isn't one.
+fn eat_natural(edit input: Scanner) -> Integer? { parse_integer(input.eat_word(digits)) }
 
 fn is_at_digit(edit input: Scanner) -> Bool { input.skip_to_token() is some(c) and c.is_digit() }
 
