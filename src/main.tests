@@ -24,16 +24,31 @@ fn launch(arguments: Str) -> HostProcess {
   program
 }
 
-fn exit_code_after(program: HostProcess, keys: Str) -> Int? {
-  program.type_text(keys)
+// The ways to end the program, with its exit code when all is well, and when a save or an export
+// failed.
+table Ending | keys: Str | usual_code: Int | failure_code: Int {
+  quit       | "q"       | 0               | 1
+  ctrl_c     | "\x03"    | 130             | 1
+  terminate  | ""        | 143             | 143
+}
+
+// Types the keys in `after`, ends the program with no pause, and waits for it to exit.
+fn exit_code_at(program: HostProcess, ending: Ending, after: Str = "") -> Int? {
+  program.type_text(after + ending.keys)
+  if ending is :terminate { program.signal(:term) }
   program.wait_for_exit(10s)
+}
+
+// What the program left on the terminal when it ended.
+fn printed(program: HostProcess) -> List<Text> {
+  screen(program).lines().filter(line => not line.is_blank()).map(line => line.trim())
 }
 
 test "a new sheet shows the example, and looking at it writes nothing" with scenarios {
   scenarios.run(main, autostart: false, () => {
     program = launch("")
     press(program, "", "fails first at q^4: 576 is not -1472")
-    expect exit_code_after(program, "q") == 0 and read_file("sheet.txt") is none
+    expect exit_code_at(program, :quit) == 0 and read_file("sheet.txt") is none
     expect not screen(program).contains("Delta")
   })
 }
@@ -43,7 +58,7 @@ test "terms that are typed in the wrong place write nothing" with scenarios {
     program = launch("")
     press(program, "{right.repeat(4)}g6\r-6048\r-16744\r", "a guess has no gaps, so type q^5 first")
     press(program, "{left}{left}4\r0\r", "only a guess has terms to type")
-    expect exit_code_after(program, "q") == 0 and read_file("sheet.txt") is none
+    expect exit_code_at(program, :quit) == 0 and read_file("sheet.txt") is none
   })
 }
 
@@ -51,36 +66,47 @@ test "an edit that changes nothing can't be undone, and writes nothing" with sce
   scenarios.run(main, autostart: false, () => {
     program = launch("")
     press(program, "e\rr100\ru", "Not done: there's nothing to undo")
-    expect exit_code_after(program, "q") == 0
+    expect exit_code_at(program, :quit) == 0
     expect read_file("sheet.txt") is none and read_file("coefficients.csv") is none
   })
 }
 
-test "an edit that's on the screen survives however the program ends" with scenarios {
-  ending = each("q", "ctrl-c", "term", "power")
-  scenarios.run(main, autostart: false, () => {
-    program = launch("week1.txt --empty")
-    press(program, "af = sigma(1)\rm", "holds through q^99")
-    match ending {
-      "q" => expect exit_code_after(program, "q") == 0
-      "ctrl-c" => expect exit_code_after(program, "\x03") == 130
-      "term" => {
-        program.signal(:term)
-        expect program.wait_for_exit(10s) is not none and not screen(program).contains("sigma")
-      }
-      else => power_loss()
-    }
+fn launch_and_edit() -> HostProcess {
+  program = launch("week1.txt --empty")
+  press(program, "af = sigma(1)\rm", "holds through q^99")
+  program
+}
 
-    expect read_file("week1.txt") == "rows 100\ncolumn f = sigma(1)\nclaim f is multiplicative\n"
-    again = launch("week1.txt")
-    press(again, "", "holds through q^99")
-    expect exit_code_after(again, "q") == 0
+fn expect_edit_survived() {
+  expect read_file("week1.txt") == "rows 100\ncolumn f = sigma(1)\nclaim f is multiplicative\n"
+  again = launch("week1.txt")
+  press(again, "", "holds through q^99")
+  expect exit_code_at(again, :quit) == 0
+}
+
+test "an edit that's on the screen survives however the program ends" with scenarios {
+  ending = each(Ending.all)
+  scenarios.run(main, autostart: false, () => {
+    program = launch_and_edit()
+    expect exit_code_at(program, ending) == ending.usual_code
+    expect not screen(program).contains("sigma")
+    expect_edit_survived()
+  })
+}
+
+test "an edit that's on the screen survives a power cut" with scenarios {
+  scenarios.run(main, autostart: false, () => {
+    _ = launch_and_edit()
+    power_loss()
+    expect_edit_survived()
   })
 }
 
 test "two copies on one sheet can't overwrite each other" with scenarios {
   scenarios.run(main, autostart: false, () => {
     copies = [launch("--empty"), launch("--empty")]
+
+    // Both get all their keys before either is waited for, so that their saves and exits race.
     copies[0].type_text("af = 0\rq")
     copies[1].type_text("af = 1\rq")
     codes = copies.map(program => program.wait_for_exit(10s))
@@ -97,14 +123,9 @@ test "a save that fails is shown, and tried again" with scenarios {
     set_disk_fault(:full)
     press(program, "af = q\r", "NOT SAVED")
     set_disk_fault(:ok)
-    expect exit_code_after(program, "q") == 0
+    expect exit_code_at(program, :quit) == 0
     expect read_file("sheet.txt") == "rows 100\ncolumn f = q\n"
   })
-}
-
-// What the program left on the terminal when it ended.
-fn printed(program: HostProcess) -> List<Text> {
-  screen(program).lines().filter(line => not line.is_blank()).map(line => line.trim())
 }
 
 test "a saved sheet is printed at the end if its file has been replaced or removed" with scenarios {
@@ -117,7 +138,7 @@ test "a saved sheet is printed at the end if its file has been replaced or remov
     press(program, "ab = [1, 2, 3]\r", "known through q^2")
     ours = read_file("sheet.txt") else panic("it wasn't saved")
     if theirs is some(text) { write_file("sheet.txt", text) } else { remove_file("sheet.txt") }
-    expect exit_code_after(program, "q") == 1 and read_file("sheet.txt") == theirs
+    expect exit_code_at(program, :quit) == 1 and read_file("sheet.txt") == theirs
 
     expect ours.contains("column b = [1, 2, 3]\n")
     complaint = "qsheet: the sheet is printed above, since it couldn't be saved: {reason}"
@@ -132,7 +153,7 @@ test "a file that was written again with the same text still has the sheet" with
     ours = read_file("sheet.txt") else panic("it wasn't saved")
     remove_file("sheet.txt")
     write_file("sheet.txt", ours)
-    expect exit_code_after(program, "q") == 0 and printed(program).is_empty()
+    expect exit_code_at(program, :quit) == 0 and printed(program).is_empty()
   })
 }
 
@@ -141,20 +162,9 @@ test "a run that changed nothing ends quietly, whatever became of the file" with
     write_file("sheet.txt", Sheet.example().text())
     program = launch("")
     write_file("sheet.txt", "rows 10\n")
-    expect exit_code_after(program, "q") == 0 and printed(program).is_empty()
+    expect exit_code_at(program, :quit) == 0 and printed(program).is_empty()
     expect read_file("sheet.txt") == "rows 10\n"
   })
-}
-
-table Ending | keys: Str | usual_code: Int | failure_code: Int {
-  quit       | "q"       | 0               | 1
-  ctrl_c     | "\x03"    | 130             | 1
-  terminate  | ""        | 143             | 143
-}
-
-fn exit_code_at(program: HostProcess, ending: Ending) -> Int? {
-  if ending is :terminate { program.signal(:term) } else { program.type_text(ending.keys) }
-  program.wait_for_exit(10s)
 }
 
 // The sheets here differ only in their rows, and there are few, so that a text often comes back.
@@ -233,7 +243,7 @@ test "x exports the sheet as it is now" with scenarios {
     program = launch("--empty")
     press(program, "r2\raf = 1 + q\rx", "Exported to coefficients.csv")
     expect read_file("coefficients.csv") is some(text) and text.starts_with("n,f\n0,1\n1,1\n\n")
-    expect exit_code_after(program, "e + q\rxq") == 0
+    expect exit_code_at(program, :quit, after: "e + q\rx") == 0
     expect read_file("coefficients.csv") is some(later) and later.starts_with("n,f\n0,1\n1,2\n\n")
   })
 }
@@ -249,7 +259,7 @@ test "an export asks before it replaces a file, and says if it fails" with scena
     expect read_file("out.csv") == "precious"
     set_disk_fault(:ok)
     press(program, "xy", "Exported to out.csv")
-    expect exit_code_after(program, "q") == 0
+    expect exit_code_at(program, :quit) == 0
   })
 }
 
@@ -263,7 +273,7 @@ test "a pasted y doesn't answer the export's question, and Esc drops it" with sc
     expect screen(program).contains("Replace it?")
     program.type_text(escape)
     expect becomes_true(5s, () => not screen(program).contains("Replace it?"))
-    expect exit_code_after(program, "q") == 0 and read_file("coefficients.csv") == "precious"
+    expect exit_code_at(program, :quit) == 0 and read_file("coefficients.csv") == "precious"
   })
 }
 
@@ -273,7 +283,7 @@ test "an export asks again if its file has changed since the last one" with scen
     press(program, "x", "Exported to coefficients.csv")
     write_file("coefficients.csv", "the table, with my notes")
     press(program, "x", "Replace it?")
-    expect exit_code_after(program, "nq") == 0
+    expect exit_code_at(program, :quit, after: "n") == 0
     expect read_file("coefficients.csv") == "the table, with my notes"
   })
 }
@@ -289,16 +299,16 @@ test "an export that failed stays on the top line, and is reported at the end" w
     program = launch("--export no/x.csv")
     press(program, "x{down}", "q^1: 240")
     expect top_line(program) == "NOT EXPORTED: {no_folder}"
-    expect exit_code_after(program, "q") == 1
+    expect exit_code_at(program, :quit) == 1
     expect printed(program) == ["qsheet: can't export to {no_folder}"]
   })
 }
 
 test "an export that fails just before the end is reported" with scenarios {
-  keys = each("xq", "x\x03")
+  ending = each(Ending.quit, :ctrl_c)
   scenarios.run(main, autostart: false, () => {
     program = launch("--export no/x.csv")
-    expect exit_code_after(program, keys) == 1
+    expect exit_code_at(program, ending, after: "x") == 1
     expect printed(program) == ["qsheet: can't export to {no_folder}"]
   })
 }
@@ -310,7 +320,7 @@ test "an export that succeeds makes up for one that failed" with scenarios {
     write_file("no/other.txt", "This makes the folder.")
     press(program, "x", "Exported to no/x.csv")
     expect top_line(program) == usual_title
-    expect exit_code_after(program, "q") == 0 and printed(program).is_empty()
+    expect exit_code_at(program, :quit) == 0 and printed(program).is_empty()
   })
 }
 
@@ -320,7 +330,7 @@ test "NOT SAVED goes before NOT EXPORTED, and both are reported at the end" with
     write_file("sheet.txt", "rows 10\n")
     press(program, "r5\rx", "Not done: can't export to {no_folder}")
     expect top_line(program) == "NOT SAVED: sheet.txt was changed by something else"
-    expect exit_code_after(program, "q") == 1
+    expect exit_code_at(program, :quit) == 1
     lines = printed(program)
     expect lines[0] == "rows 5" and lines[1].starts_with("qsheet: the sheet is printed above")
     expect lines.last() == "qsheet: can't export to {no_folder}"
@@ -396,7 +406,7 @@ test "an export never replaces the sheet" with scenarios {
   scenarios.run(main, autostart: false, () => {
     program = launch("a.txt --export a.txt")
     press(program, "mx", "the export would replace the sheet itself")
-    expect exit_code_after(program, "q") == 0
+    expect exit_code_at(program, :quit) == 0
   })
 }
 
@@ -405,7 +415,7 @@ test "an export doesn't take the place of a sheet that has yet to be saved" with
   scenarios.run(main, autostart: false, () => {
     program = launch(arguments)
     press(program, "x", "the export would replace the sheet itself")
-    expect exit_code_after(program, "mq") == 0
+    expect exit_code_at(program, :quit, after: "m") == 0
   })
 }
 
@@ -413,12 +423,12 @@ test "eigenform claims are there after starting again, with the same verdicts" w
   scenarios.run(main, autostart: false, () => {
     program = launch("")
     press(program, "r130\raf = q*prod(1 - q^n)^2*prod(1 - q^(11n))^2\rh2, level 11\rh2\r", "q^121")
-    expect exit_code_after(program, "q") == 0
+    expect exit_code_at(program, :quit) == 0
 
     again = launch("")
     press(again, "\t{down.repeat(5)}", "f is an eigenform of weight 2, leve…  holds through q^129,")
     press(again, "x", "Exported to")
-    expect exit_code_after(again, "q") == 0
+    expect exit_code_at(again, :quit) == 0
     verdicts = """
       "f is an eigenform of weight 2, level 11",holds so far,129,,
       f is an eigenform of weight 2,fails,121,121,"at q^121: a(1) * T11(11) = 1 * 12 = 12, but a(11) * a(11) = 1 * 1 = 1"
