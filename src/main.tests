@@ -339,56 +339,90 @@ test "NOT SAVED goes before NOT EXPORTED, and both are reported at the end" with
 
 type ExportStep = export(agrees: Bool) | export_to_full_disk | add_column | overwrite | remove
 
-test "an export asks exactly when its file isn't this run's, and a failure stays until one works" (
+// What a step was seen to do.
+type Seen { was_asked: Bool = false, was_exported: Bool = false }
+
+// Takes the step in a program that exports to out.csv. A column that it adds is named c{index}.
+fn take_step(program: HostProcess, step: ExportStep, index: Int) -> Seen {
+  before = read_file("out.csv")
+  var seen = Seen {}
+  match step {
+    :export(agrees) => seen = try_export(program, agrees)
+    :export_to_full_disk => seen = try_export_to_full_disk(program)
+    :add_column => press(program, "ac{index} = q\r", "known through")
+    // The size stays the same, as when one digit is corrected.
+    :overwrite => write_file("out.csv", "#".repeat(before?.size else 1))
+    :remove => if before is not none { remove_file("out.csv") }
+  }
+
+  // An arrow clears the notice, so that the next step can't take it for its own.
+  press(program, right, "? help")
+  wait(1s)
+  seen
+}
+
+// Presses x and answers any question, before which the file has to be untouched. Returns whether
+// there was one.
+fn press_export(program: HostProcess, agrees: Bool) -> Bool {
+  before = read_file("out.csv")
+  program.type_text("x")
+  wait(1s)
+  if not screen(program).contains("Replace it?") { return false }
+  expect read_file("out.csv") == before
+  program.type_text(if agrees { "y" } else { "n" })
+  wait(1s)
+  expect not screen(program).contains("Replace it?")
+  true
+}
+
+fn try_export(program: HostProcess, agrees: Bool) -> Seen {
+  was_asked = press_export(program, agrees)
+  was_exported = screen(program).contains("Exported to out.csv")
+  expect was_exported == (agrees or not was_asked)
+  Seen { was_asked, was_exported }
+}
+
+fn try_export_to_full_disk(program: HostProcess) -> Seen {
+  set_disk_fault(:full)
+  was_asked = press_export(program, agrees: true)
+  set_disk_fault(:ok)
+  expect screen(program).contains("can't export to {disk_full}")
+  Seen { was_asked }
+}
+
+// An export that fails leaves the file theirs, so the next one has to ask again.
+test "an export asks exactly when its file isn't this run's" (steps: List<ExportStep>)
+    with scenarios {
+  scenarios.run(main, autostart: false, () => {
+    program = launch("--empty --export out.csv")
+    var ours: Text? = none, heading = "n"
+    for index, step in steps.first_items(8) {
+      before = read_file("out.csv")
+      seen = take_step(program, step, index)
+      if step is :add_column { heading += ",c{index}" }
+      if step is not :export(_) | :export_to_full_disk { continue }
+
+      expect seen.was_asked == (before is not none and before != ours)
+      if seen.was_exported {
+        ours = read_file("out.csv")
+        expect ours is some(text) and text.starts_with("{heading}\n")
+      } else {
+        expect read_file("out.csv") == before
+      }
+    }
+  })
+}
+
+test "a failed export stays on the top line until one works, or else is reported at the end" (
   steps: List<ExportStep>,
   ending: Ending,
 ) with scenarios {
   scenarios.run(main, autostart: false, () => {
     program = launch("--empty --export out.csv")
-    var ours: Text? = none, heading = "n", has_failed = false
+    var has_failed = false
     for index, step in steps.first_items(8) {
-      before = read_file("out.csv")
-      is_theirs = before is not none and before != ours
-      match step {
-        :export(agrees) => {
-          press(program, "x", if is_theirs { "Replace it?" } else { "Exported to" })
-          if is_theirs {
-            expect read_file("out.csv") == before
-            press(
-              program,
-              if agrees { "y" } else { "n?" },
-              if agrees { "Exported" } else { "KEYS" },
-            )
-          }
-
-          if agrees or not is_theirs {
-            (ours, has_failed) = (read_file("out.csv"), false)
-            expect ours is some(text) and text.starts_with("{heading}\n")
-          } else {
-            press(program, "?", "? help")
-            expect read_file("out.csv") == before
-          }
-        }
-        // Agreeing to an export that then fails isn't agreeing to the next.
-        :export_to_full_disk => {
-          set_disk_fault(:full)
-          press(program, if is_theirs { "xy" } else { "x" }, "can't export")
-          set_disk_fault(:ok)
-          has_failed = true
-          expect read_file("out.csv") == before
-        }
-        :add_column => {
-          press(program, "ac{index} = q\r", "known through")
-          heading += ",c{index}"
-        }
-        // The size stays the same, as when one digit is corrected.
-        :overwrite => write_file("out.csv", "#".repeat(before?.size else 1))
-        :remove => if before is not none { remove_file("out.csv") }
-      }
-
-      // An arrow clears the notice, so that the next step can't take it for its own.
-      press(program, right, "? help")
-      wait(1s)
+      if take_step(program, step, index).was_exported { has_failed = false }
+      if step is :export_to_full_disk { has_failed = true }
       expect top_line(program) == if has_failed { "NOT EXPORTED: {disk_full}" } else { usual_title }
     }
 
