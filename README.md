@@ -1,29 +1,77 @@
 # qsheet
-A full-screen terminal sheet for experiments with modular forms, as power series with whole-number
-coefficients. Each column is a series and each row is a power of q. The sheet checks whether a column
-is multiplicative or a Hecke eigenform, and whether two columns are equal or congruent, and names the
-first counterexample.
+qsheet is a full-screen terminal program for experiments with modular forms, which it treats as power
+series with whole-number coefficients. It shows a table in which each column is a series and each row is a
+power of q. You define columns by formulas or type in a guess, and then make claims about them: that a
+column is multiplicative or a Hecke eigenform, or that two columns are equal or congruent. The sheet says
+how far each claim holds, or names its first counterexample, and can export all of that as CSV.
 
-## Running it
+Every coefficient is exact, and one that isn't known stays blank. The arithmetic and the checks are
+[proved](#whats-proved). Reading formulas, the screen and the files are [only tested](#whats-only-tested).
+
+## A first sheet
+This example checks a guess at Ramanujan's Δ. Build the program, and start it on an empty sheet, in a
+terminal of 80 columns and at least 17 lines:
+
     stet build -o qsheet
-    ./qsheet                                       # sheet.txt, which starts as an example
-    ./qsheet week2.txt --empty --export week2.csv  # a new, empty sheet
+    ./qsheet week1.txt --empty --export week1.csv
 
-Use a terminal of 80 columns and at least 17 lines. That has room for a row of the table, a full list
-of claims and a message of two lines. The help fits in 24 lines, and scrolls in fewer.
+Then type these keys, in order:
 
-    n        E4         E6    Delta        F  guess           s11
-    0 │       1          1        0        0      0             0
-    1 │     240       -504        1        1      1             1
-    2 │    2160     -16632      -24      -24    -24          2049
-    3 │    6720    -122976      252      252    252        177148
-    4 │   17520    -532728    -1472✗   -1472    576✗      4196353
-    5 │   30240   -1575504     4830     4830             48828126
+1. Press `r`, type `7` and press Enter. The table now has seven rows, from q^0 to q^6.
+2. Press `a`, type `Delta = q*prod(1 - q^n)^24` and press Enter. That adds a column.
+3. Press `m` to claim that Delta is multiplicative.
+4. Press `a`, type `guess = []` and press Enter. That adds a guess with no terms yet.
+5. Type `0`, `1`, `-24`, `252` and `576`, and press Enter after each.
+6. Press `c`, which begins the claim `guess = `. Type `Delta` and press Enter.
+7. Press `x` to export.
 
-    ✓ Delta is multiplicative  holds through q^99, not checked further
-    ✓ F = Delta                holds through q^99, not checked further
-    ✓ Delta = s11 mod 691      holds through q^99, not checked further
+The screen now shows this, with more empty lines if your terminal is taller:
+
+    Modular form coefficient sheet · week1.txt
+     n    Delta  guess
+     0 │      0      0
+     1 │      1      1
+     2 │    -24    -24
+     3 │    252    252
+     4 │  -1472✗   576✗
+     5 │   4830
+     6 │  -6048
+    ────────────────────────────────────────────────────────────────────────────────
+    guess = [0, 1, -24, 252, 576]
+    known through q^4   q^5: blank
+    ────────────────────────────────────────────────────────────────────────────────
+    ✓ Delta is multiplicative  holds through q^6, not checked further
     ✗ guess = Delta            fails first at q^4: 576 is not -1472
+    ────────────────────────────────────────────────────────────────────────────────
+    Exported to week1.csv
+
+The first claim holds as far as the table goes. The second fails at q^4, where both cells are marked. The
+guess is blank below its last term, since those coefficients are unknown.
+
+Press `q` to quit. The sheet is in week1.txt, so `./qsheet week1.txt` opens it again, and week1.csv has this:
+
+    n,Delta,guess
+    0,0,0
+    1,1,1
+    2,-24,-24
+    3,252,252
+    4,-1472,576
+    5,4830,
+    6,-6048,
+
+    column,status
+    Delta = q*prod(1 - q^n)^24,known through q^6
+    "guess = [0, 1, -24, 252, 576]",known through q^4
+
+    claim,verdict,checked through,first failure,counterexample
+    Delta is multiplicative,holds so far,6,,
+    guess = Delta,fails,4,4,at q^4: 576 is not -1472
+
+With no arguments, `./qsheet` opens sheet.txt. A new sheet has 100 rows, and without `--empty` it starts
+as a larger example, which has E4, E6, Δ and Ramanujan's congruence modulo 691.
+
+## Keys
+Press `?` for help, which fits in 24 lines and scrolls in fewer.
 
 | Key | What it does |
 |-|-|
@@ -35,7 +83,7 @@ of claims and a message of two lines. The help fits in 24 lines, and scrolls in 
 | `c` | Compare it with another column, as in `f = g` or `f = g mod 691` |
 | Tab | Switch between the table and the claims. Enter on a claim goes to its counterexample |
 | `v` | View every digit of a cell or a counterexample, and the whole of a long claim |
-| `r`, `u`, `x`, `?`, `q` | Set the number of rows, undo (which says what it undid), export, help, quit |
+| `r`, `u`, `x`, `q` | Set the number of rows, undo, export or quit |
 
 ## Columns
 Press `a`, and type `NAME = FORMULA`.
@@ -54,17 +102,18 @@ Press `a`, and type `NAME = FORMULA`.
 | `A = hecke(2, Delta, weight 12)` | The Hecke operator T2, applied to any formula |
 
 Every quotient has to be a power series with whole coefficients, so divide last: write `(f + g)/2`
-and not `f/2 + g/2`. For Ramanujan's congruence, add `P`, `p5` and `zero = 0`, move to `p5`, press `c`
-and complete the line to `p5 = zero mod 5`. It holds through q^19, because 100 rows of P give only 20
-of p5.
+and not `f/2 + g/2`. For Ramanujan's congruence modulo 5, add `P`, `p5` and `zero = 0`, move to `p5`,
+press `c` and complete the line to `p5 = zero mod 5`. It holds through q^19, because 100 rows of P give
+only 20 of p5.
 
-The time grows with the square of the rows. The example takes about 0.2 s for 1,000 rows and 13 s for
-10,000.
+The time grows with the square of the rows. The larger example takes about 0.2 s for 1,000 rows and
+13 s for 10,000.
 
 ## While it's being worked out
 You can go on reading, editing or undoing while it works. The table keeps its figures, blanks and
 marks, and the claims their verdicts, through further changes and even if the work runs out of memory.
-Scrolling, `v` and Enter on a claim work on them as usual. The export waits for the whole table.
+Scrolling, `v` and Enter on a claim work on them as usual, and where `v` has nothing to show, it says how
+the work stands. An export is refused until the whole table is ready.
 
 What stays is never out of date. So whatever a change may have altered is a dot, or reads "not checked
 yet", as a new column or claim does.
@@ -136,9 +185,13 @@ file, isn't such a failure, and doesn't clear one.
   0, though, the first later term that isn't 0 fails it.
 - **The old table takes memory while the new one is worked out,** so a restart may help after running out.
 - **An export can't be interrupted by a key,** not even Ctrl-C. The screen waits until it's done.
+- **An export that runs out of memory leaves a hidden partial file** beside the export's own, with a name
+  like `.coefficients.csv.….saving~`. You can delete it.
+- **If drawing the table itself runs out of memory, `q` may not work,** though Ctrl-C does.
 
 ## What's proved
-For series of any length and integers of any size:
+The compiler proves the following, for series of any length and integers of any size.
+
 - **The checks.** When a claim "holds through" a position, that's the last one where its coefficients
   are known, and it's true that far. A failure is a real counterexample, and no earlier position has
   one. The coefficients, remainders and products that a failure quotes are exact.
@@ -173,27 +226,30 @@ The proofs rely on the claims of Stet's library of big integers, and say nothing
 that runs out of memory.
 
 ## What's only tested
-Drawn formulas and sheets are compared with a slow model that shares no code with the program:
-- **Formulas** of every kind, from their text to their coefficients, blanks or refusal. That covers
-  reading them, negative powers, and passing the right columns to the arithmetic and the checks.
-- **The export,** which is read back for every cell, definition and first counterexample.
-- **The screen,** which is read back as the cursor moves, at several sizes: each figure's row and
+Everything else is tested on examples and on random inputs, which the code calls "drawn".
+
+Random formulas and sheets are compared with a slow model that shares no code with the program:
+- **Formulas** of every kind are followed from their text to their coefficients, blanks or refusal. That
+  covers reading them, negative powers, and passing the right columns to the arithmetic and the checks.
+- **The export** is read back for every cell, definition and first counterexample.
+- **The screen** is read back at several sizes as the cursor moves. That covers each figure's row and
   column, the marks on counterexamples, each claim's verdict, and what `v` shows.
 
-Other tests cover:
-- Published coefficients, classical identities, and eigenforms with and without a level or character.
-- That more terms or rows never change a coefficient that a whole formula gave, and that a product's
-  first blank really does depend on an unknown term.
-- That reusing columns after an edit gives what starting afresh does, and background work.
-- That what stays on screen after drawn edits is what the finished work gives, that adding a column or
-  a claim hides nothing, and that the finished screen is the same as if there had been no wait.
-- The keys and undo, that an edit changes only what's selected, and that the screen says when a typed
-  term replaces another.
-- That digits, `-`, Enter and pastes in the table change only the selected guess's terms, that a paste acts
-  as its number does when typed or else is refused, and that every undo says what it undid.
-- Saving, with a failing disk, a power cut or a second copy of the program.
-- That the exit code isn't 0 if the last saved sheet has left its file, or the last export failed.
-- That an export asks before it replaces anything but its own last file, and works when memory is short.
+Other tests check the following:
+- **Known results.** The program gives published coefficients, confirms classical identities, and recognizes
+  eigenforms with and without a level or character.
+- **Blanks.** More terms or rows never change a coefficient that a whole formula gave, and a product's first
+  blank really does depend on an unknown term.
+- **Background work.** Reusing columns after an edit gives what starting afresh does. What stays on screen
+  is what the finished work gives, adding a column or a claim hides nothing, and the finished screen is the
+  same as if there had been no wait.
+- **Editing.** An edit changes only what's selected, and every undo says what it undid. Entering numbers
+  changes only the selected guess's terms, and the screen says when one replaces another. A paste acts as
+  its number does when typed, or else is refused.
+- **Saving.** A failing disk, a power cut or a second copy of the program never loses a sheet unannounced.
+  The exit code isn't 0 if the last saved sheet has left its file.
+- **Exporting.** An export asks before it replaces anything but its own last file, and works when memory is
+  short. The exit code isn't 0 if the last one failed.
 
 A sheet's names are checked at run time, on loading and at each change: that they differ, that each
 one used is a column's, and that no definition is circular.
@@ -203,7 +259,23 @@ one used is a column's, and that no definition is circular.
 |-|-|
 | series, sources, hecke, character, coprime, checks, lemmas/ | The mathematics, with its proofs |
 | formula, expand | Reading a formula, and turning it into coefficients |
+| mistake | The refusal of a typed line or a sheet's file |
 | sheet, results, kept | What was typed, what follows from it, and what stays on screen until that's ready |
-| app, view, grid | The state of the interface, the screen and its keys |
-| calculator, sheet_file, export, main | Background work, the two files, and starting up |
+| app, controls | The state of the interface, and the keys that change it |
+| view, grid, help.txt | The screen with its open line and dialogs, the table in it, and the help |
+| sheet_file, export_file, export | The sheet's file, the export's file, and the CSV that goes in it |
+| calculator, main | Background work, and starting and ending a run |
+
+A module's tests are in the .tests file of the same name. These other files have tests or their helpers:
+
+| In src/ | What it has |
+|-|-|
 | model.tests, drawn.tests | The slow model, and the random formulas and sheets that it's tried on |
+| driver.tests, readback.tests | Running the view with no terminal, and reading its screen back |
+| keystrokes.tests, cursor.tests, helpers.tests | The keys' codes, random moves of the cursor, and lists of big integers |
+| waiting.tests | Hand-written cases of the screen during unfinished work. view.tests has the other cases |
+| drawn_screens.tests, drawn_edits.tests | Random sheets compared with the model, and random keys checked against the rules |
+
+test/run.stet types into the built program, to cover what takes real time or memory. To run every check,
+use `stet prove --thorough` and then `stet test --thorough --scripts`. NOTES.md has the rules that must
+always hold, and the finer ones that this page leaves out.

@@ -53,6 +53,25 @@ test "a new sheet shows the example, and looking at it writes nothing" with scen
   })
 }
 
+const readme: Str = embed "../README.md"
+
+// The lines as an indented block of Markdown, with an empty line on each side.
+fn as_example(lines: [Str]) -> Text {
+  "\n\n{lines.map(line => "    {line}".trim_end() + "\n").join("")}\n"
+}
+
+test "README.md's first sheet runs as shown" with scenarios {
+  scenarios.run(main, autostart: false, () => {
+    program = launch("week1.txt --empty --export week1.csv")
+    keys = "r7\raDelta = q*prod(1 - q^n)^24\rmaguess = []\r0\r1\r-24\r252\r576\rcDelta\rx"
+    press(program, keys, "Exported to week1.csv")
+    expect readme.contains(as_example(screen(program).lines().filter(line => not line.is_blank())))
+    expect exit_code_at(program, :quit) == 0
+    exported = read_file("week1.csv") else panic("it wasn't exported")
+    expect readme.contains(as_example(exported.lines()))
+  })
+}
+
 test "terms that are typed in the wrong place write nothing" with scenarios {
   scenarios.run(main, autostart: false, () => {
     program = launch("")
