@@ -5,8 +5,9 @@ power of q. You define columns by formulas or type in a guess, and then make cla
 column is multiplicative or a Hecke eigenform, or that two columns are equal or congruent. The sheet says
 how far each claim holds, or names its first counterexample, and can export all of that as CSV.
 
-Every coefficient is exact, and one that isn't known stays blank. The arithmetic and the checks are
-[proved](#whats-proved). Reading formulas, the screen and the files are [only tested](#whats-only-tested).
+Every coefficient is exact, and one that isn't known stays blank. The basic operations on series and
+the checks are each [proved](#whats-proved). The code that joins them, from reading a formula to the screen
+and the files, is [only tested](#whats-only-tested).
 
 ## A first sheet
 This example checks a guess at Ramanujan's Δ. Build the program, and start it on an empty sheet, in a
@@ -122,7 +123,7 @@ yet", as a new column or claim does.
 |-|-|
 | Add or delete a column or a claim, or edit a claim | Everything else |
 | Edit a column's formula or name | The other columns and claims, unless they depend on it |
-| Type or erase a term of a guess | Those, and also the rows above that term, with any counterexample there |
+| Type or erase a term of a guess | Those, and also the rows above that term in the guess and in what uses it, with any counterexample there |
 | Change the number of rows | The rows that were there, with their counterexamples, but not "holds through" the last row |
 | Undo a change that's still being worked out | All that was there before it |
 
